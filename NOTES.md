@@ -1,0 +1,16 @@
+# Notes
+
+## Open questions about the spec
+The spec is a short brief, so these were decided here. Each would change the routes if the owner meant otherwise.
+- **What does a missed trick cost?** Only time, and the same time whatever came before it. Items are spent once, on the try that lands. A miss that sends the runner back to a checkpoint has to be written as a longer `miss` time.
+- **What does a return to a checkpoint keep?** Everything: pickups stay collected, and spent items stay spent. It only moves the runner, to the last checkpoint room that she entered.
+- **What makes a trick worth practicing?** The time that the fastest route would gain if she never missed it, counting a change of route. How hard it is to learn isn't known, so it isn't counted.
+- **What is the budget?** A number of search steps and not a time, so that a map gives the same answer on every machine.
+
+## Rules that must always hold
+1. I'm never sent through a passage, or to a pickup, before I hold what it needs.
+2. I never spend an item that I don't have: no count goes below zero.
+3. I collect each pickup at most once.
+4. A route is called fastest only if the search finished within its budget, and then no route is faster.
+5. I can run the route as it's printed: each move begins where the last one ended, and it collects every objective and ends at the finish.
+6. The target times add up, and charge each trick for the retries that my own record predicts.
