@@ -1,0 +1,47 @@
+// A practice map, as the runner describes it.
+import ./rates { Rate }
+import ./times { Millis }
+
+pub type RoomId = index of World.rooms
+pub type ItemId = index of World.items
+pub type TrickId = index of World.tricks
+pub type PassageId = index of World.passages
+pub type PickupId = index of World.pickups
+
+pub type Count = Int where 1 <= it <= 1_000_000_000
+
+// A room with a reload time is a checkpoint.
+pub data Room { name: Text, reload: Millis? = none }
+
+// An ability is an item with a capacity of one, which nothing spends.
+pub data Item { name: Text, capacity: Count?, is_ability: Bool }
+
+pub data Trick { name: Text, rate: Rate }
+pub data Amount { item: ItemId, count: Count }
+
+// A trick that has to be landed, and the time that each miss costs.
+pub data Risk { trick: TrickId, miss: Millis }
+
+// What a passage or a pickup asks of the runner. She keeps what it needs, and loses what it spends.
+pub data Terms {
+  time: Millis,
+  needs: List<Amount> = [],
+  spends: List<Amount> = [],
+  risk: Risk? = none,
+}
+
+// A passage goes one way. A map's two-way passage is two of these.
+pub data Passage { from: RoomId, to: RoomId, terms: Terms }
+
+pub data Pickup { name: Text, room: RoomId, terms: Terms, gives: List<Amount>, is_objective: Bool }
+
+pub data World {
+  rooms: List<Room> = [],
+  items: List<Item> = [],
+  tricks: List<Trick> = [],
+  passages: List<Passage> = [],
+  pickups: List<Pickup> = [],
+  start: RoomId = RoomId(0),
+  starts_with: List<Amount> = [],
+  finish: RoomId? = none,  // Without one, the run ends at its last objective.
+}
