@@ -1,0 +1,77 @@
+// The abilities and items that the runner holds.
+import ./world { Amount, ItemId, World }
+
+// It has a count for each of the World's items.
+pub type Inventory { pub readonly counts: List<Int> }
+  claim every count in @counts { count >= 0 }
+
+// How many of one item a list of amounts comes to.
+pub spec fn total(amounts: [Amount], item: Int) -> Int {
+  claim result >= 0
+
+  last = amounts.last() else return 0
+  total(amounts[..amounts.size - 1], item) + if Int(last.item) == item { last.count } else { 0 }
+}
+
+// How many of an item she has after she's given `more`. What she can't carry is lost.
+pub spec fn topped_up(world: World, item: Int, count: Int, more: Int) -> Int {
+  if more > 0 and world.items.get(item) is some(kind) and kind.capacity is some(capacity) {
+    min(count + more, capacity)
+  } else {
+    count + more
+  }
+}
+
+pub fn Inventory.at_start(world: World) -> Inventory {
+  claim result.counts.size == world.items.size
+  claim every item, count in result.counts {
+    count == topped_up(world, item, 0, total(world.starts_with, item))
+  }
+
+  var inventory = Inventory { counts: List.filled(world.items.size, 0) }
+  inventory.add(world, world.starts_with)
+  inventory
+}
+
+pub fn Inventory.count(self, item: ItemId) -> Int { @counts[Int(item)] }
+
+pub fn Inventory.has_all(self, needs: [Amount]) -> Bool {
+  needs.all(need => @count(need.item) >= need.count)
+}
+
+// Returns what's left after she spends these, or none if she has too few.
+pub fn Inventory.after_spending(self, spends: [Amount]) -> Inventory? {
+  claim (result is none) == any item, count in @counts { count < total(spends, item) }
+  claim if result is some(left) {
+    left.counts.size == @counts.size
+      and every item, count in left.counts { count == @counts[item] - total(spends, item) }
+  }
+
+  var counts = copy @counts
+  for at, spend in spends {
+    invariant counts.size == @counts.size
+    invariant every item, count in counts { count == @counts[item] - total(spends[..at], item) }
+
+    counts[Int(spend.item)] -= spend.count
+  }
+
+  if counts.any(count => count < 0) { return none }
+  Inventory { counts }
+}
+
+pub fn Inventory.add(edit self, world: World, gives: [Amount]) {
+  claim @counts.size == old @counts.size
+  claim every item, count in @counts {
+    count == topped_up(world, item, (old @counts)[item], total(gives, item))
+  }
+
+  for at, gift in gives {
+    invariant @counts.size == old @counts.size
+    invariant every item, count in @counts {
+      count == topped_up(world, item, (old @counts)[item], total(gives[..at], item))
+    }
+
+    sum = @count(gift.item) + gift.count
+    @counts[Int(gift.item)] = min(sum, world.items[gift.item].capacity else sum)
+  }
+}
