@@ -45,3 +45,18 @@ pub data World {
   starts_with: List<Amount> = [],
   finish: RoomId? = none,  // Without one, the run ends at its last objective.
 }
+
+// One thing that the runner does.
+pub type Move = walk(PassageId) | collect(PickupId) | return_to(RoomId)
+
+// Returns the time that she can expect to lose to misses, or none if the terms have a trick that
+// she has never landed.
+pub fn World.retry_time(self, terms: Terms) -> Size? {
+  risk = terms.risk else return 0
+  @tricks[risk.trick].rate.retry_time(risk.miss)
+}
+
+// Returns the checkpoint that she has after she enters a room.
+pub fn World.checkpoint_on_entering(self, room: RoomId, before: RoomId?) -> RoomId? {
+  if @rooms[room].reload is none { before } else { room }
+}
