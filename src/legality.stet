@@ -88,3 +88,26 @@ pub spec fn is_complete(world: World, moves: [Move]) -> Bool {
 pub spec fn is_legal(world: World, moves: [Move]) -> Bool {
   (every at, move in moves { may_follow(world, moves[..at], move) }) and is_complete(world, moves)
 }
+
+// The rest says what must never happen on a legal route, without the terms that define one.
+
+pub proof fn no_passage_is_used_unequipped(world: World, moves: [Move], at: Size) {
+  require is_legal(world, moves), at < moves.size
+  claim if moves[at] is :walk(id) {
+    world.passages.get(Int(id)) is some(passage) and every need in passage.terms.needs {
+      held(world, moves[..at], Int(need.item)) >= need.count
+    }
+  }
+}
+
+pub proof fn no_count_goes_negative(world: World, moves: [Move], done: Size, item: Size) {
+  require is_legal(world, moves), done <= moves.size, item < world.items.size
+  claim held(world, moves[..done], item) >= 0
+
+  if done > 0 { no_count_goes_negative(world, moves, done - 1, item) }
+}
+
+pub proof fn no_pickup_is_collected_twice(world: World, moves: [Move], first: Size, second: Size) {
+  require is_legal(world, moves), first < second < moves.size
+  claim not (moves[first] is :collect(a) and moves[second] is :collect(b) and a == b)
+}

@@ -60,3 +60,12 @@ pub fn World.retry_time(self, terms: Terms) -> Size? {
 pub fn World.checkpoint_on_entering(self, room: RoomId, before: RoomId?) -> RoomId? {
   if @rooms[room].reload is none { before } else { room }
 }
+
+// A return to a checkpoint asks for nothing but its reload time.
+pub fn World.terms(self, move: Move) -> Terms {
+  match move {
+    :walk(id) => @passages[id].terms
+    :collect(id) => @pickups[id].terms
+    :return_to(id) => Terms { time: @rooms[id].reload else panic("a return is to a checkpoint") }
+  }
+}
