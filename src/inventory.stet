@@ -75,3 +75,12 @@ pub fn Inventory.add(edit self, world: World, gives: [Amount]) {
     @counts[Int(gift.item)] = min(sum, world.items[gift.item].capacity else sum)
   }
 }
+
+// With this inventory she can do all that she could with the other.
+pub fn Inventory.covers(self, other: Inventory) -> Bool {
+  for item, count in @counts {
+    if count < other.counts[item] { return false }
+  }
+
+  true
+}

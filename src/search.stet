@@ -1,0 +1,42 @@
+// Finds the fastest route by ever wider sweeps. The narrow ones find a good route quickly, so
+// there's one to show if the budget runs out, and its time lets the wider ones skip most states.
+import ./atlas { Atlas }
+import ./budget { Budget, OutOfBudget }
+import ./legality { is_legal }
+import ./route { Route, is_timed_right, replay }
+import ./sweep { Record, sweep }
+import ./world { World }
+
+// If the search finished, the route is the fastest, or there's none at all. If it didn't, the route
+// is just the best that was found.
+pub data Outcome { route: Route?, is_finished: Bool }
+
+pub fn search(world: World, edit budget: Budget) -> Outcome {
+  claim if succeeds and result.route is some(route) {
+    is_legal(world, route.moves()) and every step in route.steps { is_timed_right(world, step) }
+  }
+
+  claim if succeeds and result.is_finished {
+    Budget.spend never failed and last sweep returned true
+  }
+
+  var record: Record? = none
+  is_finished = sweep_until_done(world, edit record, edit budget)
+  best = record else return Outcome { route: none, is_finished }
+  route = replay(world, best.moves) else panic("the search only makes legal moves")
+  Outcome { route, is_finished }
+}
+
+// Returns false if the budget ran out first.
+fn sweep_until_done(world: World, edit record: Record?, edit budget: Budget) -> Bool {
+  atlas = Atlas.new(world)
+  var width = 1
+  loop {
+    has_tried_all = sweep(world, atlas, width, edit record, edit budget) catch OutOfBudget {} {
+      return false
+    }
+
+    if has_tried_all { return true }
+    width *= 4
+  }
+}

@@ -1,0 +1,106 @@
+import ./map_file
+
+fn search_with(steps: Size, text: Str) -> Outcome {
+  var budget = Budget.new(steps)
+  search(map_file.parse(text), edit budget)
+}
+
+// Describes the fastest route by the rooms that it enters and the pickups that it collects.
+fn fastest(text: Str) -> Text {
+  world = map_file.parse(text)
+  outcome = search_with(1_000_000, text)
+  expect outcome.is_finished
+  route = outcome.route else return "no route"
+  names = route.moves().map(move => match move {
+    :walk(id) => "{world.rooms[world.passages[id].to].name}"
+    :collect(id) => "+{world.pickups[id].name}"
+    :return_to(id) => "^{world.rooms[id].name}"
+  })
+
+  "{names.join(" ")} in {route.expected_time()}"
+}
+
+const corridor = """
+  room left, mid, right
+  start mid
+  passage mid <-> left 1
+  passage mid <-> right 5
+  objective far in right 0
+  objective near in left 0
+  """
+
+test "orders the objectives, and ends at the last unless there's a finish" {
+  expect fastest(corridor) == "left +near mid right +far in 7000"
+  expect fastest("{corridor}\nfinish left") == "right +far mid left +near in 11000"
+}
+
+test "fetches an ability only if its shortcut repays the detour" {
+  text =
+    "room a, b\nability dash\nstart a\nfinish b\npassage a -> b 10\npassage a -> b 2 needs dash"
+  expect fastest("{text}\npickup boots in a 7 gives dash") == "+boots b in 9000"
+  expect fastest("{text}\npickup boots in a 9 gives dash") == "b in 10000"
+}
+
+test "takes a trick only if her record makes it pay" {
+  text = "room a, b\nstart a\nfinish b\npassage a -> b 10\npassage a -> b 4 trick clip"
+  expect fastest("trick clip 1/2\n{text}") == "b in 8000"
+  expect fastest("trick clip {each("1/3", "0/3")}\n{text}") == "b in 10000"
+}
+
+test "saves a bomb for the wall where it gains most, though that's slower at first" {
+  text = """
+    room a, b, c
+    item bomb
+    start a with bomb
+    finish c
+    passage a -> b 1 spends bomb
+    passage a -> b 3
+    passage b -> c 1 spends bomb
+    passage b -> c 9
+    """
+  expect fastest(text) == "b c in 4000"
+}
+
+test "goes out of its way to set a checkpoint, and returns to it" {
+  text = """
+    room door, shrine, pit
+    checkpoint shrine reload 2
+    start door
+    finish door
+    passage door <-> shrine 1
+    passage door <-> pit 20
+    objective gem in pit 0
+    """
+  expect fastest(text) == "shrine door pit +gem ^shrine door in 25000"
+}
+
+test "one key doesn't open two doors, however often she passes it" {
+  text = """
+    room a, b, c
+    item key
+    start a
+    finish c
+    pickup key in a 0 gives key
+    passage a -> b 0 spends key
+    passage b -> a 0
+    passage b -> c 0 spends key
+    """
+  expect fastest(text) == "no route"
+}
+
+test "too small a budget is never finished, and a larger one only improves the route" {
+  var was = Outcome { route: none, is_finished: false }, has_unproven_route = false
+  for steps in 0..200 {
+    now = search_with(steps, "{corridor}\nfinish left")
+    if was.is_finished { expect now.is_finished }
+    if was.route is some(route) {
+      expect now.route is some(next) and next.expected_time() <= route.expected_time()
+    }
+
+    if now.is_finished { expect steps > 0 and now.route?.expected_time() == 11_000 }
+    if now.route is not none and not now.is_finished { has_unproven_route = true }
+    was = now
+  }
+
+  expect was.is_finished and has_unproven_route
+}

@@ -1,0 +1,229 @@
+// One pass of the search, which keeps only a limited number of states at a time.
+//
+// A pickup is never given back, so the states fall into layers by how many pickups she has, and
+// each layer only leads to the next. Among the states with one set of pickups, Dijkstra's algorithm
+// finds the quickest ways to the other pickups. If a pass never has to drop a state for lack of
+// room, it has ruled out every faster route.
+import bitset { BitSet }
+import ./atlas { Atlas, Exit, Stop }
+import ./budget { Budget }
+import ./inventory { Inventory }
+import ./route { TooLong, max_time }
+import ./world { Move, RoomId, Terms, World }
+
+// The moves that led to a state, last first. States share the part that they have in common.
+type Trail { move: Move, before: Frozen<Trail>? }
+
+type State {
+  room: RoomId,
+  checkpoint: RoomId?,
+  inventory: Frozen<Inventory>,
+  time: Int,
+  trail: Frozen<Trail>?,
+}
+
+// A state that begins a layer.
+type Entry { collected: BitSet, state: State }
+
+// The fastest moves that any pass has found so far.
+pub data Record { moves: List<Move>, time: Int }
+
+type Sweep {
+  world: read World,
+  atlas: read Atlas,
+  width: Size,
+  time_to_beat: Int,
+  has_dropped: Bool = false,
+  next_layer: List<Entry> = [],
+
+  // These two are for the set of pickups that's being explored.
+  queue: Heap<State> = Heap(),
+  settled: SideTable<RoomId, List<State>>,
+}
+
+// Looks for moves that beat the record, with at most `width` states in each layer and in each room.
+// Returns whether that was enough to try everything. The record is kept even if the budget runs
+// out.
+pub fn sweep(
+  world: World,
+  atlas: Atlas,
+  width: Size,
+  edit record: Record?,
+  edit budget: Budget,
+) -> Bool {
+  var pass = Sweep {
+    world,
+    atlas,
+    width,
+    time_to_beat: record?.time else Int.max_value(),
+    settled: SideTable<RoomId, List<State>>.filled(world.rooms, []),
+  }
+
+  pass.next_layer.push(Entry { collected: BitSet.new(), state: first_state(world) })
+  while not pass.next_layer.is_empty() {
+    for (collected, starts) in pass.take_layer() {
+      pass.explore(collected, starts, edit record, edit budget)
+    }
+  }
+
+  not pass.has_dropped
+}
+
+fn first_state(world: World) -> State {
+  State {
+    room: world.start,
+    checkpoint: world.checkpoint_on_entering(world.start, none),
+    inventory: Frozen.of(Inventory.at_start(world)),
+    time: 0,
+    trail: none,
+  }
+}
+
+// Returns the next layer's states, grouped by their pickups.
+fn Sweep.take_layer(edit self) -> List<(BitSet, List<State>)> {
+  @trim_layer()
+  var groups = Map<List<u64>, List<State>>()
+  for entry in replace(edit @next_layer, []) {
+    groups.get_or_insert(entry.collected.key(), []).push(entry.state)
+  }
+
+  groups.map((words, states) => (BitSet.of_words(words), states))
+}
+
+fn Sweep.trim_layer(edit self) {
+  if @next_layer.size <= @width { return }
+  @next_layer.sort_by_int(entry => entry.state.time)
+  @next_layer.truncate(@width)
+  @has_dropped = true
+}
+
+// Visits the states that she can reach from `starts` with no further pickup, quickest first.
+fn Sweep.explore(
+  edit self,
+  collected: BitSet,
+  starts: [State],
+  edit record: Record?,
+  edit budget: Budget,
+) {
+  budget.spend(starts.size)
+  for state in starts { @queue.push(state, is_earlier) }
+  has_objectives = has_every_objective(@world, collected)
+
+  var visited = List<RoomId>()
+  while @queue.pop(is_earlier) is some(state) {
+    if state.time >= @time_to_beat or @is_outdone(state, edit budget) { continue }
+    if has_objectives and (@world.finish is none or @world.finish == state.room) {
+      record = Record { moves: moves_of(state.trail), time: state.time }
+      @time_to_beat = state.time
+    } else if @settled[state.room].size == @width {
+      @has_dropped = true
+    } else {
+      if @settled[state.room].is_empty() { visited.push(state.room) }
+      @settled[state.room].push(state)
+      @try_every_move(collected, state, edit budget)
+    }
+  }
+
+  for room in visited { @settled[room].clear() }
+}
+
+fn Sweep.try_every_move(edit self, collected: BitSet, state: State, edit budget: Budget) {
+  (world, atlas) = (@world, @atlas)
+  budget.spend(atlas.exits[state.room].size + atlas.stops[state.room].size + 1)
+
+  for exit in atlas.exits[state.room] {
+    next = state.after_exit(world, exit) else continue
+    @enqueue(next, :walk(exit.passage), edit budget)
+  }
+
+  if state.checkpoint is some(room) and room != state.room {
+    time = state.time_after(world.terms(:return_to(room)).time)
+    @enqueue(State { ..state, room, time }, :return_to(room), edit budget)
+  }
+
+  for stop in atlas.stops[state.room] {
+    if collected.has(Int(stop.pickup)) { continue }
+    next = state.after_stop(world, stop) else continue
+    var with_pickup = copy collected
+    with_pickup.add(Int(stop.pickup))
+    @add_to_next_layer(with_pickup, next, :collect(stop.pickup))
+  }
+}
+
+fn Sweep.enqueue(edit self, take state: State, move: Move, edit budget: Budget) {
+  if state.time >= @time_to_beat or @is_outdone(state, edit budget) { return }
+  state.extend_trail(move)
+  @queue.push(state, is_earlier)
+}
+
+fn Sweep.add_to_next_layer(edit self, take collected: BitSet, take state: State, move: Move) {
+  if state.time >= @time_to_beat { return }
+  state.extend_trail(move)
+  @next_layer.push(Entry { collected, state })
+  if @next_layer.size >= 2 * @width { @trim_layer() }
+}
+
+// She has already been here, no later, with the same checkpoint and at least as much of everything.
+// Holding more never closes a way, so this state can't lead anywhere sooner.
+fn Sweep.is_outdone(self, state: State, edit budget: Budget) -> Bool {
+  earlier = @settled[state.room]
+  budget.spend(earlier.size)
+  earlier.any(
+    other => other.checkpoint == state.checkpoint and other.inventory.covers(state.inventory)
+  )
+}
+
+fn State.after_exit(self, world: World, exit: Exit) -> State? {
+  State {
+    room: exit.to,
+    checkpoint: world.checkpoint_on_entering(exit.to, @checkpoint),
+    inventory: try @inventory_after(world.passages[exit.passage].terms),
+    time: @time_after(exit.time),
+    trail: @trail,
+  }
+}
+
+// Returns none if she can't collect the pickup, or would gain nothing by it.
+fn State.after_stop(self, world: World, stop: Stop) -> State? {
+  pickup = world.pickups[stop.pickup]
+  var inventory = try @inventory_after(pickup.terms)
+  if not pickup.gives.is_empty() { inventory.edit_value(held => held.add(world, pickup.gives)) }
+  if not pickup.is_objective and @inventory.covers(inventory) { return none }
+  State { ..self, inventory, time: @time_after(stop.time) }
+}
+
+fn State.inventory_after(self, terms: Terms) -> Frozen<Inventory>? {
+  if not @inventory.has_all(terms.needs) { return none }
+  if terms.spends.is_empty() { return @inventory }
+  Frozen.of(try @inventory.after_spending(terms.spends))
+}
+
+fn State.time_after(self, time: Size) -> Int {
+  if @time + time > max_time { fail TooLong {} }
+  @time + time
+}
+
+fn State.extend_trail(edit self, move: Move) {
+  @trail = Frozen.of(Trail { move, before: @trail.take() })
+}
+
+fn is_earlier(a: State, b: State) -> Bool { a.time < b.time }
+
+fn has_every_objective(world: World, collected: BitSet) -> Bool {
+  for id, pickup in world.pickups {
+    if pickup.is_objective and not collected.has(id) { return false }
+  }
+
+  true
+}
+
+fn moves_of(trail: Frozen<Trail>?) -> List<Move> {
+  var moves = List<Move>(), rest = trail
+  while rest is some(last) {
+    moves.push(last.move)
+    rest = last.before
+  }
+
+  moves.reverse()
+  moves
+}
