@@ -1,4 +1,5 @@
 import ./map_file
+import ./model
 
 fn search_with(steps: Size, text: Str) -> Outcome {
   var budget = Budget.new(steps)
@@ -103,4 +104,29 @@ test "too small a budget is never finished, and a larger one only improves the r
   }
 
   expect was.is_finished and has_unproven_route
+}
+
+test "finds the model's fastest time on random maps" {
+  var with_route = 0, with_return = 0
+  for seed in 0..2_000 {
+    sketch = model.random_sketch(seed)
+    outcome = search_with(10_000_000, sketch.text())
+    expect outcome.is_finished
+    expect (seed, outcome.route?.expected_time()) == (seed, sketch.fastest_time())
+
+    route = outcome.route else continue
+    with_route += 1
+    if route.moves().any(move => move is :return_to(_)) { with_return += 1 }
+  }
+
+  // The maps are varied enough to be worth comparing.
+  expect 800 < with_route < 1_600 and with_return > 100
+}
+
+test "whatever the budget, only the fastest time is called finished" (seed: u32, steps: u8) {
+  sketch = model.random_sketch(seed)
+  outcome = search_with(Int(steps) * 4, sketch.text())
+  if outcome.is_finished {
+    expect outcome.route?.expected_time() == sketch.fastest_time()
+  }
 }

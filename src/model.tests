@@ -1,0 +1,167 @@
+// Small random maps, and a slow, plain way to find their fastest time. It's written from the words
+// of SPEC.md and README.md, and calls none of the program's code.
+import random { Rng }
+
+const item_names: List<Text> = ["dash", "hook", "bomb", "coin"]  // The first two are abilities.
+const capacities: List<Int> = [1, 1, 2, 1000]
+pub const attempts = 7
+
+// The lists have a count for each item. The trick is a position in the Sketch's `landed`.
+data Cost { time: Int, needs: List<Int>, spends: List<Int>, trick: Int?, miss: Int }
+data Door { from: Int, to: Int, is_two_way: Bool, cost: Cost }
+data Prize { room: Int, is_objective: Bool, gives: List<Int>, cost: Cost }
+
+pub data Sketch {
+  reloads: List<Int?>,
+  landed: List<Int>,
+  doors: List<Door>,
+  prizes: List<Prize>,
+  bombs: Int,
+  finish: Int?,
+}
+
+pub fn random_sketch(seed: Int) -> Sketch {
+  var rng = random.new(seed)
+  rooms = 2 + rng.below(6)
+  reloads = List.filled_by(rooms, _ => if rng.chance(0.3) { some(rng.below(6)) } else { none })
+  landed = List.filled_by(3, _ => rng.below(attempts + 1))
+
+  // The first doors join each room to an earlier one, so that many maps can be completed.
+  doors = List.filled_by(rooms - 1 + rng.below(7), at => Door {
+    from: rng.below(min(at + 1, rooms)),
+    to: if at + 1 < rooms { at + 1 } else { rng.below(rooms) },
+    is_two_way: rng.chance(0.7),
+    cost: random_cost(edit rng),
+  })
+
+  prizes = List.filled_by(1 + rng.below(6), at => Prize {
+    room: rng.below(rooms),
+    is_objective: at == 0 or rng.chance(0.3),
+    gives: random_counts(edit rng, 0.4),
+    cost: random_cost(edit rng),
+  })
+
+  finish = if rng.chance(0.6) { some(rng.below(rooms)) } else { none }
+  Sketch { reloads, landed, doors, prizes, bombs: rng.below(3), finish }
+}
+
+fn random_cost(edit rng: Rng) -> Cost {
+  Cost {
+    time: rng.below(10),
+    needs: random_counts(edit rng, 0.08),
+    spends: [0, 0] + random_counts(edit rng, 0.12)[2..],
+    trick: if rng.chance(0.25) { some(rng.below(3)) } else { none },
+    miss: rng.below(5),
+  }
+}
+
+fn random_counts(edit rng: Rng, chance: F64) -> List<Int> {
+  capacities.map(most => if rng.chance(chance) { 1 + rng.below(min(most, 2)) } else { 0 })
+}
+
+pub fn Sketch.text(self) -> Text {
+  var text = "ability dash, hook\nitem bomb max 2\nitem coin\n"
+  for trick, landed in @landed { text.add("trick t{trick} {landed}/{attempts}\n") }
+  for room, reload in @reloads {
+    text.add("room r{room}\n")
+    if reload is some(time) { text.add("checkpoint r{room} reload {time}\n") }
+  }
+
+  text.add("start r0{clause("with", [0, 0, @bombs, 0])}\n")
+  if @finish is some(room) { text.add("finish r{room}\n") }
+  for door in @doors {
+    arrow = if door.is_two_way { "<->" } else { "->" }
+    text.add("passage r{door.from} {arrow} r{door.to} {door.cost.text()}\n")
+  }
+
+  for at, prize in @prizes {
+    kind = if prize.is_objective { "objective" } else { "pickup" }
+    text.add("{kind} p{at} in r{prize.room} {prize.cost.text()}{clause("gives", prize.gives)}\n")
+  }
+
+  text
+}
+
+fn Cost.text(self) -> Text {
+  risk = if @trick is some(trick) { " trick t{trick} miss {@miss}" } else { "" }
+  "{@time}{clause("needs", @needs)}{clause("spends", @spends)}{risk}"
+}
+
+fn clause(keyword: Str, counts: [Int]) -> Text {
+  var parts = List<Text>()
+  for item, count in counts {
+    if count > 0 { parts.push("{count} {item_names[item]}") }
+  }
+
+  if parts.is_empty() { "" } else { " {keyword} {parts.join(", ")}" }
+}
+
+data Position { room: Int, checkpoint: Int?, counts: List<Int>, collected: List<Bool> }
+
+// Tries every move from every position, until no position can be reached any sooner.
+pub fn Sketch.fastest_time(self) -> Int? {
+  collected = @prizes.map(_ => false)
+  start = @enter(Position { room: 0, checkpoint: none, counts: [0, 0, @bombs, 0], collected }, 0)
+  var times = Map.of_pairs([(start, 0)]), pending = Deque<Position>()
+  pending.push_back(start)
+  while pending.pop_front() is some(here) {
+    for (next, cost) in @moves_from(here) {
+      time = times[here] + cost
+      if times.get(next) is some(known) and known <= time { continue }
+      times[next] = time
+      pending.push_back(next)
+    }
+  }
+
+  times.filter_map((position, time) => if @is_done(position) { some(time) } else { none }).min()
+}
+
+fn Sketch.is_done(self, position: Position) -> Bool {
+  for at, prize in @prizes {
+    if prize.is_objective and not position.collected[at] { return false }
+  }
+
+  @finish is none or @finish == position.room
+}
+
+fn Sketch.moves_from(self, here: Position) -> List<(Position, Int)> {
+  var moves = List<(Position, Int)>()
+  if here.checkpoint is some(room) and @reloads[room] is some(reload) {
+    moves.push((@enter(here, room), reload * 1000))
+  }
+
+  for door in @doors {
+    (paid, time) = @pay(here, door.cost) else continue
+    if door.from == here.room { moves.push((@enter(paid, door.to), time)) }
+    if door.to == here.room and door.is_two_way { moves.push((@enter(paid, door.from), time)) }
+  }
+
+  for at, prize in @prizes {
+    if prize.room != here.room or here.collected[at] { continue }
+    (paid, time) = @pay(here, prize.cost) else continue
+    var next = paid
+    next.collected[at] = true
+    for item, edit count in next.counts { count = min(count + prize.gives[item], capacities[item]) }
+    moves.push((next, time))
+  }
+
+  moves
+}
+
+fn Sketch.enter(self, from: Position, room: Int) -> Position {
+  Position { ..from, room, checkpoint: if @reloads[room] is none { from.checkpoint } else { room } }
+}
+
+fn Sketch.pay(self, here: Position, cost: Cost) -> (Position, Int)? {
+  var paid = here
+  for item, edit count in paid.counts {
+    if count < cost.needs[item] or count < cost.spends[item] { return none }
+    count -= cost.spends[item]
+  }
+
+  trick = cost.trick else return (paid, cost.time * 1000)
+  if @landed[trick] == 0 { return none }
+  misses = F64(attempts) / F64(@landed[trick]) - 1.0
+  retries = (misses * F64(cost.miss * 1000)).round().to_int() else panic("it's a small number")
+  (paid, cost.time * 1000 + retries)
+}
