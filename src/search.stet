@@ -9,7 +9,7 @@ import ./world { World }
 
 // If the search finished, the route is the fastest, or there's none at all. If it didn't, the route
 // is just the best that was found.
-pub data Outcome { route: Route?, is_finished: Bool }
+pub type Outcome { pub readonly route: Route?, pub readonly is_finished: Bool }
 
 pub fn search(world: World, edit budget: Budget) -> Outcome {
   claim if succeeds and result.route is some(route) {

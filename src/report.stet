@@ -1,0 +1,81 @@
+// Writes what the search found, for the runner to read.
+import unicode
+import ./route { Route, Step }
+import ./search { Outcome }
+import ./times
+import ./world { Amount, Move, World }
+
+pub fn verdict(outcome: Outcome) -> Str {
+  claim result.starts_with("Fastest") == (outcome.is_finished and outcome.route is not none)
+  claim result.starts_with("No route exists") == (outcome.is_finished and outcome.route is none)
+
+  match (outcome.route is not none, outcome.is_finished) {
+    (true, true) => "Fastest route"
+    (true, false) => "Best route found before the budget ran out (a larger --budget may beat it)"
+    (false, true) => "No route exists"
+    (false, false) => "No route found before the budget ran out (a larger --budget may find one)"
+  }
+}
+
+pub fn route_text(world: World, route: Route) -> Text {
+  expected = times.format(route.expected_time())
+  var text = "Time: {expected} expected, {times.format(route.clean_time())} with no misses\n"
+  objectives = route.steps.filter_map(step => objective_name(world, step.move))
+  if not objectives.is_empty() { text.add("Objectives: {objectives.join(", ")}\n") }
+  if route.steps.is_empty() { return text }
+
+  var rows: List<List<Text>> = [["Target", "Takes", "Move", "Notes"]]
+  for step in route.steps {
+    takes = times.format(step.clean_time + step.retry_time)
+    rows.push([times.format(step.target), takes, move_text(world, step.move), notes(world, step)])
+  }
+
+  "{text}\n{unicode.format_table(rows, [:right, :right])}"
+}
+
+fn objective_name(world: World, move: Move) -> Text? {
+  :collect(id) = move else return none
+  if world.pickups[id].is_objective { world.pickups[id].name } else { none }
+}
+
+fn move_text(world: World, move: Move) -> Text {
+  match move {
+    :walk(id) => "go to {world.rooms[world.passages[id].to].name}"
+    :collect(id) if world.pickups[id].is_objective => "OBJECTIVE {world.pickups[id].name}"
+    :collect(id) => "pick up {world.pickups[id].name}"
+    :return_to(id) => "RETURN to {world.rooms[id].name}"
+  }
+}
+
+// These also tell apart two passages between the same rooms.
+fn notes(world: World, step: Step) -> Text {
+  terms = world.terms(step.move)
+  var parts = List<Text>()
+  if terms.risk is some(risk) {
+    trick = world.tricks[risk.trick]
+    parts.push(
+      "{trick.name} at {trick.rate.percent_text()}, retries {times.format(step.retry_time)}"
+    )
+  }
+
+  if not terms.needs.is_empty() { parts.push("needs {amounts_text(world, terms.needs)}") }
+  if not terms.spends.is_empty() { parts.push("spends {amounts_text(world, terms.spends)}") }
+  if step.move is :collect(id) and not world.pickups[id].gives.is_empty() {
+    parts.push("gives {amounts_text(world, world.pickups[id].gives)}")
+  }
+
+  if step.move is :walk(id) and world.rooms[world.passages[id].to].reload is not none {
+    parts.push("checkpoint")
+  }
+
+  parts.join("; ")
+}
+
+fn amounts_text(world: World, amounts: [Amount]) -> Text {
+  amounts.map(amount => amount_text(world, amount)).join(", ")
+}
+
+fn amount_text(world: World, amount: Amount) -> Text {
+  item = world.items[amount.item]
+  if item.is_ability { item.name } else { "{amount.count} {item.name}" }
+}
