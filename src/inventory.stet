@@ -1,5 +1,5 @@
 // The abilities and items that the runner holds.
-import ./world { Amount, ItemId, World }
+import ./world { Amount, ItemId, Terms, World }
 
 // It has a count for each of the World's items.
 pub type Inventory { pub readonly counts: List<Int> }
@@ -37,6 +37,10 @@ pub fn Inventory.count(self, item: ItemId) -> Int { @counts[Int(item)] }
 
 pub fn Inventory.has_all(self, needs: [Amount]) -> Bool {
   needs.all(need => @count(need.item) >= need.count)
+}
+
+pub fn Inventory.can_meet(self, terms: Terms) -> Bool {
+  @has_all(terms.needs) and @has_all(terms.spends)
 }
 
 // Returns what's left after she spends these, or none if she has too few.

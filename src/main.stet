@@ -37,14 +37,13 @@ fn answer(options: Options) -> Answer {
   var budget = Budget.new(options.budget)
   outcome = search(world, edit budget)
 
-  var text = "{report.verdict(outcome)}\n"
-  if outcome.route is some(route) { text.add(report.route_text(world, route)) }
-  Answer { text, ending: ending_of(outcome) }
-}
+  verdict = "{report.verdict(outcome)}\n"
+  route = outcome.route else {
+    if not outcome.is_finished { return Answer { text: verdict, ending: :out_of_budget } }
+    return Answer { text: verdict + report.obstacles_text(world), ending: :no_route }
+  }
 
-fn ending_of(outcome: Outcome) -> Ending {
-  if outcome.route is not none { return :route_printed }
-  if outcome.is_finished { :no_route } else { :out_of_budget }
+  Answer { text: verdict + report.route_text(world, route), ending: :route_printed }
 }
 
 // Prints the message on standard error, with any control characters escaped.

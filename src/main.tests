@@ -60,14 +60,27 @@ test "as the budget grows, it finds nothing, then a route, and only then the fas
   })
 }
 
-test "a route can be empty, or not exist" with scenarios {
+test "a route can be empty" with scenarios {
   with_tool(() => {
     expect run_command("-", input: "room a\nstart a\nfinish a") == CommandResult {
       stdout: "Fastest route\nTime: 0:00.000 expected, 0:00.000 with no misses\n",
     }
+  })
+}
 
-    expect run_command("-", input: "room a, b\nstart a\nfinish b")
-      == CommandResult { exit_code: 1, stdout: "No route exists\n" }
+test "if there's no route, it says what's in the way" with scenarios {
+  with_tool(() => {
+    rooms = "room a, b\nstart a\nobjective gem in b 1"
+    expect run_command("-", input: "{rooms}\nfinish b\ntrick hop 0%\npassage a -> b 1 trick hop")
+      == CommandResult {
+        exit_code: 1,
+        stdout: "No route exists\nOut of reach: gem, the finish in b\nNever landed, so left out: hop\n",
+      }
+
+    expect run_command("-", input: "{rooms}\nfinish a\npassage a -> b 1") == CommandResult {
+      exit_code: 1,
+      stdout: "No route exists\nLook for too few items, or a one-way passage with no way back.\n",
+    }
   })
 }
 

@@ -1,5 +1,7 @@
 // Writes what the search found, for the runner to read.
 import unicode
+import ./atlas { Atlas }
+import ./reach { Reach }
 import ./route { Route, Step }
 import ./search { Outcome }
 import ./times
@@ -15,6 +17,28 @@ pub fn verdict(outcome: Outcome) -> Str {
     (false, true) => "No route exists"
     (false, false) => "No route found before the budget ran out (a larger --budget may find one)"
   }
+}
+
+// Says what stands in the way, on a map that has no route.
+pub fn obstacles_text(world: World) -> Text {
+  reach = Reach.new(world, Atlas.new(world))
+  var missing = reach.missing_objectives(world).map(id => "{world.pickups[id].name}")
+  if reach.missing_finish(world) is some(room) {
+    missing.push("the finish in {world.rooms[room].name}")
+  }
+
+  var text = if missing.is_empty() {
+    "Look for too few items, or a one-way passage with no way back.\n"
+  } else {
+    "Out of reach: {missing.join(", ")}\n"
+  }
+
+  unlanded = world.tricks.filter(trick => trick.rate.landed == 0).map(trick => trick.name)
+  if not unlanded.is_empty() {
+    text.add("Never landed, so left out: {unlanded.join(", ")}\n")
+  }
+
+  text
 }
 
 pub fn route_text(world: World, route: Route) -> Text {
