@@ -1,6 +1,7 @@
 // Finds the fastest route by ever wider sweeps. The narrow ones find a good route quickly, so
 // there's one to show if the budget runs out, and its time lets the wider ones skip most states.
 import ./atlas { Atlas }
+import ./bound { Bound }
 import ./budget { Budget, OutOfBudget }
 import ./legality { is_legal }
 import ./route { Route, is_timed_right, replay }
@@ -17,26 +18,23 @@ pub fn search(world: World, edit budget: Budget) -> Outcome {
   }
 
   claim if succeeds and result.is_finished {
-    Budget.spend never failed and last sweep returned true
+    Budget.spend never failed and (last sweep returned true or Bound.new returned none)
   }
 
-  var record: Record? = none
-  is_finished = sweep_until_done(world, edit record, edit budget)
+  var record: Record? = none, is_finished = true
+  sweep_until_done(world, edit record, edit budget) catch OutOfBudget {} { is_finished = false }
   best = record else return Outcome { route: none, is_finished }
   route = replay(world, best.moves) else panic("the search only makes legal moves")
   Outcome { route, is_finished }
 }
 
-// Returns false if the budget ran out first.
-fn sweep_until_done(world: World, edit record: Record?, edit budget: Budget) -> Bool {
-  atlas = Atlas.new(world)
-  var width = 1
-  loop {
-    has_tried_all = sweep(world, atlas, width, edit record, edit budget) catch OutOfBudget {} {
-      return false
-    }
-
-    if has_tried_all { return true }
-    width *= 4
+fn sweep_until_done(world: World, edit record: Record?, edit budget: Budget) {
+  claim if succeeds {
+    Budget.spend never failed and (last sweep returned true or Bound.new returned none)
   }
+
+  atlas = Atlas.new(world)
+  bound = Bound.new(world, atlas, edit budget) else return
+  var width = 1
+  while not sweep(world, atlas, bound, width, edit record, edit budget) { width *= 4 }
 }

@@ -130,3 +130,24 @@ test "whatever the budget, only the fastest time is called finished" (seed: u32,
     expect outcome.route?.expected_time() == sketch.fastest_time()
   }
 }
+
+test "a tempting way with no way back doesn't keep it from finding a route" {
+  // The trinkets past the drop are quick to collect in any order, and so fill every narrow sweep.
+  var text = """
+    room top, cellar, far
+    ability rope
+    start top
+    passage top -> cellar 0
+    passage cellar -> top 0 needs rope
+    passage top <-> far 60
+    pickup rope in far 0 gives rope
+    pickup spare-rope in far 0 gives rope
+    objective roof in top 0 needs rope
+    item coin
+    """
+  for trinket in 0..30 {
+    text.add("\npickup trinket-{trinket} in cellar 0 gives coin")
+  }
+
+  expect search_with(20_000, text).route?.expected_time() == 120_000
+}

@@ -6,10 +6,14 @@
 // room, it has ruled out every faster route.
 import bitset { BitSet }
 import ./atlas { Atlas, Exit, Stop }
+import ./bound { Bound, Todo }
 import ./budget { Budget }
 import ./inventory { Inventory }
+import ./reach { Reach }
 import ./route { TooLong, max_time }
-import ./world { Move, RoomId, Terms, World }
+import ./world { Move, PickupId, RoomId, Terms, World }
+
+const no_limit = Int.max_value()
 
 // The moves that led to a state, last first. States share the part that they have in common.
 type Trail { move: Move, before: Frozen<Trail>? }
@@ -18,12 +22,13 @@ type State {
   room: RoomId,
   checkpoint: RoomId?,
   inventory: Frozen<Inventory>,
+  todo: Todo,
   time: Int,
   trail: Frozen<Trail>?,
 }
 
-// A state that begins a layer.
-type Entry { collected: BitSet, state: State }
+// A state that begins a layer, with the soonest that it could lead to the end of the run.
+type Entry { collected: BitSet, state: State, best_case: Int }
 
 // The fastest moves that any pass has found so far.
 pub data Record { moves: List<Move>, time: Int }
@@ -31,10 +36,12 @@ pub data Record { moves: List<Move>, time: Int }
 type Sweep {
   world: read World,
   atlas: read Atlas,
+  bound: read Bound,
   width: Size,
   time_to_beat: Int,
   has_dropped: Bool = false,
   next_layer: List<Entry> = [],
+  cutoff: Int = no_limit,  // A best case that's too late for the next layer, once it's full.
 
   // These two are for the set of pickups that's being explored.
   queue: Heap<State> = Heap(),
@@ -47,19 +54,23 @@ type Sweep {
 pub fn sweep(
   world: World,
   atlas: Atlas,
+  bound: Bound,
   width: Size,
   edit record: Record?,
   edit budget: Budget,
 ) -> Bool {
+  claim if succeeds { Budget.spend never failed }
+
   var pass = Sweep {
     world,
     atlas,
+    bound,
     width,
-    time_to_beat: record?.time else Int.max_value(),
+    time_to_beat: record?.time else no_limit,
     settled: SideTable<RoomId, List<State>>.filled(world.rooms, []),
   }
 
-  pass.next_layer.push(Entry { collected: BitSet.new(), state: first_state(world) })
+  pass.explore(BitSet.new(), [first_state(world, bound)], edit record, edit budget)
   while not pass.next_layer.is_empty() {
     for (collected, starts) in pass.take_layer() {
       pass.explore(collected, starts, edit record, edit budget)
@@ -69,11 +80,12 @@ pub fn sweep(
   not pass.has_dropped
 }
 
-fn first_state(world: World) -> State {
+fn first_state(world: World, bound: Bound) -> State {
   State {
     room: world.start,
     checkpoint: world.checkpoint_on_entering(world.start, none),
     inventory: Frozen.of(Inventory.at_start(world)),
+    todo: bound.at_start,
     time: 0,
     trail: none,
   }
@@ -82,6 +94,7 @@ fn first_state(world: World) -> State {
 // Returns the next layer's states, grouped by their pickups.
 fn Sweep.take_layer(edit self) -> List<(BitSet, List<State>)> {
   @trim_layer()
+  @cutoff = no_limit
   var groups = Map<List<u64>, List<State>>()
   for entry in replace(edit @next_layer, []) {
     groups.get_or_insert(entry.collected.key(), []).push(entry.state)
@@ -92,7 +105,8 @@ fn Sweep.take_layer(edit self) -> List<(BitSet, List<State>)> {
 
 fn Sweep.trim_layer(edit self) {
   if @next_layer.size <= @width { return }
-  @next_layer.sort_by_int(entry => entry.state.time)
+  @next_layer.sort_by_int(entry => entry.best_case)
+  @cutoff = @next_layer[@width].best_case
   @next_layer.truncate(@width)
   @has_dropped = true
 }
@@ -144,23 +158,48 @@ fn Sweep.try_every_move(edit self, collected: BitSet, state: State, edit budget:
   for stop in atlas.stops[state.room] {
     if collected.has(Int(stop.pickup)) { continue }
     next = state.after_stop(world, stop) else continue
-    var with_pickup = copy collected
-    with_pickup.add(Int(stop.pickup))
-    @add_to_next_layer(with_pickup, next, :collect(stop.pickup))
+    @add_to_next_layer(collected, next, stop.pickup, edit budget)
   }
 }
 
 fn Sweep.enqueue(edit self, take state: State, move: Move, edit budget: Budget) {
-  if state.time >= @time_to_beat or @is_outdone(state, edit budget) { return }
+  if @is_outdone(state, edit budget) or @best_case(state) is none { return }
   state.extend_trail(move)
   @queue.push(state, is_earlier)
 }
 
-fn Sweep.add_to_next_layer(edit self, take collected: BitSet, take state: State, move: Move) {
-  if state.time >= @time_to_beat { return }
-  state.extend_trail(move)
-  @next_layer.push(Entry { collected, state })
+fn Sweep.add_to_next_layer(
+  edit self,
+  before: BitSet,
+  take state: State,
+  pickup: PickupId,
+  edit budget: Budget,
+) {
+  state.todo = @bound.after_collecting(state.todo, pickup)
+  best_case = @best_case(state) else return
+  var collected = copy before
+  collected.add(Int(pickup))
+
+  // States that skipped ahead and can't get back can fill a narrow sweep. The test for them is
+  // slow, so it's only made while there's no route, after the first sweep has failed to find one.
+  is_wary = @width > 1 and @time_to_beat == no_limit
+  if is_wary and @is_stranded(collected, state, edit budget) { return }
+  state.extend_trail(:collect(pickup))
+  @next_layer.push(Entry { collected, state, best_case })
   if @next_layer.size >= 2 * @width { @trim_layer() }
+}
+
+// Returns the soonest that a run through this state could end, or none if that's too late to
+// matter.
+fn Sweep.best_case(self, state: State) -> Int? {
+  time = state.time + (try @bound.time_left(state.todo, state.room, state.checkpoint))
+  if time < min(@time_to_beat, @cutoff) { time } else { none }
+}
+
+fn Sweep.is_stranded(self, collected: BitSet, state: State, edit budget: Budget) -> Bool {
+  budget.spend(@world.size())
+  rooms = [state.room, state.checkpoint else state.room]
+  not Reach.from(@world, @atlas, rooms, state.inventory.value, collected).has_everything(@world)
 }
 
 // She has already been here, no later, with the same checkpoint and at least as much of everything.
@@ -178,6 +217,7 @@ fn State.after_exit(self, world: World, exit: Exit) -> State? {
     room: exit.to,
     checkpoint: world.checkpoint_on_entering(exit.to, @checkpoint),
     inventory: try @inventory_after(world.passages[exit.passage].terms),
+    todo: @todo,
     time: @time_after(exit.time),
     trail: @trail,
   }

@@ -69,3 +69,6 @@ pub fn World.terms(self, move: Move) -> Terms {
     :return_to(id) => Terms { time: @rooms[id].reload else panic("a return is to a checkpoint") }
   }
 }
+
+// The steps that a search is charged for one pass over the map.
+pub fn World.size(self) -> Size { @rooms.size + @passages.size + @pickups.size + @items.size }
