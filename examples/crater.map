@@ -24,9 +24,9 @@ passage lake <-> forge 25
 passage lake <-> forge 7 needs dash
 passage lake -> lair 6 trick lake-skip miss 9
 passage forge <-> lair 12
-passage shaft -> vault 3 spends bomb
+passage shaft -> vault 9 spends bomb
 passage lake -> vault 4 trick vault-clip miss 5
-passage vault -> shaft 18
+passage vault -> shaft 10
 
 pickup boots in armory 3 gives dash
 pickup bomb-bag in forge 1.5 gives 3 bomb

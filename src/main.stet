@@ -1,21 +1,23 @@
 // speedroute MAP [--budget STEPS]
 //
-// Reads a practice map, and prints the fastest route through it for this runner.
+// Reads a practice map, and prints the fastest route through it for this runner, and the tricks
+// that she'd gain most by practicing.
 import cli
 import io
 import system
 import ./budget { Budget }
 import ./map_file { BadMap }
+import ./practice
 import ./report
 import ./route { TooLong }
-import ./search { Outcome, search }
+import ./search { search }
 
 type Steps = Int where 1 <= it <= 1_000_000_000_000_000
 
 // Plans a speedrun route from a practice map and your own record at each trick.
 data Options {
   map: cli.FileOrDash,          // the map, or - for standard input
-  budget: Steps = 100_000_000,  // how many steps the search may take
+  budget: Steps = 100_000_000,  // steps for the route search, and as many for the tricks
 }
 
 Options is cli.Cli { map as "MAP", budget as "--budget STEPS" }
@@ -43,7 +45,9 @@ fn answer(options: Options) -> Answer {
     return Answer { text: verdict + report.obstacles_text(world), ending: :no_route }
   }
 
-  Answer { text: verdict + report.route_text(world, route), ending: :route_printed }
+  ranking = practice.rank_tricks(world, route, options.budget)
+  advice = report.practice_text(world, ranking, is_fastest: outcome.is_finished)
+  Answer { text: verdict + report.route_text(world, route) + advice, ending: :route_printed }
 }
 
 // Prints the message on standard error, with any control characters escaped.

@@ -10,12 +10,12 @@ fn with_tool(scene: fn()) {
   })
 }
 
-test "prints the example's route" with scenarios {
+test "prints the example's route and its tricks" with scenarios {
   with_tool(() => {
     expect run_command("crater.map") == CommandResult {
       stdout: """
         Fastest route
-        Time: 1:50.331 expected, 1:42.500 with no misses
+        Time: 1:56.331 expected, 1:48.500 with no misses
         Objectives: dragon, idol
 
           Target     Takes  Move               Notes
@@ -32,9 +32,15 @@ test "prints the example's route" with scenarios {
         1:27.331  0:07.000  go to lake         needs dash
         1:35.331  0:08.000  go to landing      checkpoint
         1:41.331  0:06.000  go to shaft
-        1:44.331  0:03.000  go to vault        spends 1 bomb
-        1:46.331  0:02.000  OBJECTIVE idol
-        1:50.331  0:04.000  RETURN to landing
+        1:50.331  0:09.000  go to vault        spends 1 bomb
+        1:52.331  0:02.000  OBJECTIVE idol
+        1:56.331  0:04.000  RETURN to landing
+
+        Tricks most worth practicing
+            Trick       Record  Costs now  Mastery saves  Notes
+        1.  vault-clip      0%   0:00.000       0:07.000  by another route, which wins from 42%
+        2.  quick-kill     55%   0:06.545       0:06.545
+        3.  wall-jump      70%   0:01.286       0:01.286
 
         """,
     }
@@ -81,6 +87,32 @@ test "if there's no route, it says what's in the way" with scenarios {
       exit_code: 1,
       stdout: "No route exists\nLook for too few items, or a one-way passage with no way back.\n",
     }
+  })
+}
+
+test "savings are hedged unless their searches finished" with scenarios {
+  with_tool(() => {
+    var savings = List<Text>()
+    for budget in 1..8_000 by 50 {
+      lines = run_command("crater.map --budget {budget}").stdout.lines().map(line => "{line}")
+      row = lines.first_where(line => line.contains(". ") and line.contains("quick-kill"))
+        else continue
+      is_exact = not row.contains("about") and not row.contains("at least")
+      expect is_exact or lines.any(line => line.contains("some may be missing or out of order"))
+      expect row.contains("about") == (lines[0] != "Fastest route")
+      savings.push(row.words().list()[4..].join(" "))
+    }
+
+    savings.dedup()
+    expect savings == ["about 0:06.545", "at least 0:06.545", "0:06.545"]
+  })
+}
+
+test "says so when practice wouldn't help" with scenarios {
+  with_tool(() => {
+    map = "room a, b\ntrick t 1/2\nstart a\nfinish b\npassage a -> b 1\npassage a -> b 2 trick t"
+    expect run_command("-", input: map).stdout
+      .ends_with("\n\nMastering any one trick wouldn't save time.\n")
   })
 }
 

@@ -1,6 +1,7 @@
 // Writes what the search found, for the runner to read.
 import unicode
 import ./atlas { Atlas }
+import ./practice { Advice }
 import ./reach { Reach }
 import ./route { Route, Step }
 import ./search { Outcome }
@@ -102,4 +103,47 @@ fn amounts_text(world: World, amounts: [Amount]) -> Text {
 fn amount_text(world: World, amount: Amount) -> Text {
   item = world.items[amount.item]
   if item.is_ability { item.name } else { "{amount.count} {item.name}" }
+}
+
+// `is_fastest` says whether the route that the savings are measured from is known to be the
+// fastest.
+pub fn practice_text(world: World, ranking: [Advice], is_fastest: Bool) -> Text {
+  if ranking.is_empty() { return "" }
+  var rows: List<List<Text>> = [["", "Trick", "Record", "Costs now", "Mastery saves", "Notes"]]
+  for at, advice in ranking.filter(advice => advice.saving > 0) {
+    trick = world.tricks[advice.trick]
+    rows.push([
+      "{at + 1}.",
+      trick.name,
+      trick.rate.percent_text(),
+      times.format(advice.retry_time),
+      hedge(is_fastest, advice.is_finished) + times.format(advice.saving),
+      if advice.reroute_percent is some(percent) {
+        "by another route, which wins from {percent}%"
+      } else {
+        ""
+      },
+    ])
+  }
+
+  is_complete = is_fastest and ranking.all(advice => advice.is_finished)
+  if rows.size == 1 {
+    if is_complete { return "\nMastering any one trick wouldn't save time.\n" }
+    return "\nNo trick worth practicing was found before the budget ran out.\n"
+  }
+
+  caveat = if is_complete {
+    ""
+  } else {
+    " (the budget ran out, so some may be missing or out of order)"
+  }
+
+  ranks = unicode.format_table(rows, [:right, :left, :right, :right, :right])
+  "\nTricks most worth practicing{caveat}\n{ranks}"
+}
+
+table hedge(is_fastest: Bool, is_finished: Bool) -> Str {
+  true  | true  => ""
+  true  | false => "at least "
+  false | _     => "about "
 }

@@ -6,13 +6,14 @@ import ./budget { Budget, OutOfBudget }
 import ./legality { is_legal }
 import ./route { Route, is_timed_right, replay }
 import ./sweep { Record, sweep }
-import ./world { World }
+import ./world { Move, World }
 
 // If the search finished, the route is the fastest, or there's none at all. If it didn't, the route
 // is just the best that was found.
 pub type Outcome { pub readonly route: Route?, pub readonly is_finished: Bool }
 
-pub fn search(world: World, edit budget: Budget) -> Outcome {
+// If the `known` moves are a route, the search starts with that as the one to beat.
+pub fn search(world: World, edit budget: Budget, known: [Move] = []) -> Outcome {
   claim if succeeds and result.route is some(route) {
     is_legal(world, route.moves()) and every step in route.steps { is_timed_right(world, step) }
   }
@@ -21,7 +22,9 @@ pub fn search(world: World, edit budget: Budget) -> Outcome {
     Budget.spend never failed and (last sweep returned true or Bound.new returned none)
   }
 
-  var record: Record? = none, is_finished = true
+  var record =
+    replay(world, known).map(route => Record { moves: known, time: route.expected_time() })
+  var is_finished = true
   sweep_until_done(world, edit record, edit budget) catch OutOfBudget {} { is_finished = false }
   best = record else return Outcome { route: none, is_finished }
   route = replay(world, best.moves) else panic("the search only makes legal moves")
