@@ -15,6 +15,10 @@ import ./world { Move, PickupId, RoomId, Terms, World }
 
 const no_limit = Int.max_value()
 
+// A layer's entries are most of a search's memory, so they're charged by their size: this much, and
+// a step for each item. That lets the budget limit memory as well as time.
+const steps_per_entry = 16
+
 // The moves that led to a state, last first. States share the part that they have in common.
 type Trail { move: Move, before: Frozen<Trail>? }
 
@@ -177,6 +181,7 @@ fn Sweep.add_to_next_layer(
 ) {
   state.todo = @bound.after_collecting(state.todo, pickup)
   best_case = @best_case(state) else return
+  budget.spend(steps_per_entry + @world.items.size)
   var collected = copy before
   collected.add(Int(pickup))
 

@@ -1,0 +1,43 @@
+#!/bin/sh
+# Runs large and awkward maps through the built program, $PROGRAM, at the default budget.
+set -eu
+
+expect_line() {
+  grep -q -- "$1" out || { echo "expected '$1', but got: $(head -5 out)"; exit 1; }
+}
+
+# A route of 200,000 moves.
+awk 'BEGIN {
+  for (i = 0; i <= 200000; i++) print "room r" i
+  for (i = 0; i < 200000; i++) print "passage r" i " <-> r" i + 1, 0.018
+  print "start r0\nfinish r200000"
+}' > map
+"$PROGRAM" map > out
+expect_line '^Fastest route'
+expect_line '^Time: 1:00:00.000 expected'
+
+# A grid of 400 rooms, with 16 objectives on a lattice 5 rooms apart. A round trip through them takes
+# at least 16 legs of 5 seconds, and one of that length exists.
+awk 'BEGIN {
+  for (i = 0; i < 400; i++) print "room r" i
+  for (i = 0; i < 400; i++) {
+    if (i % 20 < 19) print "passage r" i " <-> r" i + 1, 1
+    if (i < 380) print "passage r" i " <-> r" i + 20, 1
+    if (i % 5 == 0 && int(i / 20) % 5 == 0) print "objective o" i " in r" i, 0
+  }
+  print "start r0\nfinish r0"
+}' > map
+"$PROGRAM" map > out
+expect_line '^Fastest route'
+expect_line '^Time: 1:20.000 expected'
+
+# Any 20 of 40 coins open the door, which is too many ways to try. It has to stop by itself, with the
+# cheapest 20, and not call that the fastest.
+awk 'BEGIN {
+  print "room a, b\nitem coin\nstart a\nfinish b\npassage a -> b 1 spends 20 coin"
+  for (i = 0; i < 40; i++) print "pickup c" i " in a", 1 + i % 7, "gives coin"
+}' > map
+"$PROGRAM" map > out
+expect_line '^Best route found before the budget ran out'
+expect_line '^Time: 0:45.000 expected'
+if grep -qi fastest out; then echo "an unfinished search called its route the fastest"; exit 1; fi
