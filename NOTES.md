@@ -14,3 +14,13 @@ The spec is a short brief, so these were decided here. Each would change the rou
 4. A route is called fastest only if the search finished within its budget, and then no route is faster.
 5. I can run the route as it's printed: each move begins where the last one ended, and it collects every objective and ends at the finish.
 6. The target times add up, and charge each trick for the retries that my own record predicts.
+
+## Other rules that a user would notice
+- Of two routes with the same expected time, either may be printed, but it's always the same one for the same map and budget.
+- Entering a checkpoint room always replaces her checkpoint. Until she has been in one, she can't return anywhere, not even to the start.
+- A run with a finish may pass through it before the objectives are done.
+- `needs` and `spends` are both measured against what she holds beforehand, so `needs 3 bomb spends 1 bomb` takes three bombs and not four.
+- A map is refused at its first mistake, with the line's number. That includes spending an ability, repeating a clause or an item in a list, and naming more of an item than its `max`.
+- A map needs a start, and an objective or a finish. A map of `-` is read from standard input.
+- So that times and counts can't overflow, a count is at most a billion, a record has at most a million attempts, and a map is refused if a route being tried passes 30 million years.
+- A trick that would save nothing isn't listed. If no route exists, none is ranked, but the objectives that are out of reach and the tricks that she has never landed are named.

@@ -201,6 +201,7 @@ fn Sweep.best_case(self, state: State) -> Int? {
   if time < min(@time_to_beat, @cutoff) { time } else { none }
 }
 
+// An objective or the finish is out of reach from here, even if she never spent anything again.
 fn Sweep.is_stranded(self, collected: BitSet, state: State, edit budget: Budget) -> Bool {
   budget.spend(@world.size())
   rooms = [state.room, state.checkpoint else state.room]
