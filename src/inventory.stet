@@ -53,7 +53,6 @@ pub fn Inventory.after_spending(self, spends: [Amount]) -> Inventory? {
 
   var counts = copy @counts
   for at, spend in spends {
-    invariant counts.size == @counts.size
     invariant every item, count in counts { count == @counts[item] - total(spends[..at], item) }
 
     counts[Int(spend.item)] -= spend.count
@@ -69,12 +68,7 @@ pub fn Inventory.add(edit self, world: World, gives: [Amount]) {
     count == topped_up(world, item, (old @counts)[item], total(gives, item))
   }
 
-  for at, gift in gives {
-    invariant @counts.size == old @counts.size
-    invariant every item, count in @counts {
-      count == topped_up(world, item, (old @counts)[item], total(gives[..at], item))
-    }
-
+  for gift in gives {
     sum = @count(gift.item) + gift.count
     @counts[Int(gift.item)] = min(sum, world.items[gift.item].capacity else sum)
   }

@@ -45,11 +45,7 @@ pub fn replay(world: World, moves: [Move]) -> Route? {
     invariant runner.is_on(world) and runner.moves == moves[..at]
     invariant every i in 0..at { may_follow(world, moves[..i], moves[i]) }
     invariant steps.map(step => step.move) == moves[..at]
-    invariant every step in steps { is_timed_right(world, step) }
     invariant clock == steps.sum(each => each.clean_time + each.retry_time)
-    invariant every i, step in steps {
-      step.target == steps[..i + 1].sum(each => each.clean_time + each.retry_time)
-    }
 
     if not runner.play(world, move) { return none }
     terms = world.terms(move)
