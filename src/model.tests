@@ -1,4 +1,4 @@
-// Small random maps, and a slow, plain way to find their fastest time. It's written from the words
+// Random maps, and a slow, plain way to find their fastest time. It's written from the words
 // of SPEC.md and README.md, and calls none of the program's code.
 import random { Rng }
 
@@ -16,7 +16,7 @@ pub data Sketch {
   landed: List<Int>,
   doors: List<Door>,
   prizes: List<Prize>,
-  bombs: Int,
+  starts_with: List<Int>,
   finish: Int?,
 }
 
@@ -42,7 +42,57 @@ pub fn random_sketch(seed: Int) -> Sketch {
   })
 
   finish = if rng.chance(0.6) { some(rng.below(rooms)) } else { none }
-  Sketch { reloads, landed, doors, prizes, bombs: rng.below(3), finish }
+  Sketch { reloads, landed, doors, prizes, starts_with: [0, 0, rng.below(3), 0], finish }
+}
+
+// A corridor where coins buy time at every door, and most at the last. She can reach a room with
+// any of up to 100 purses, and the quickest of those are the poorest.
+pub fn random_toll_road(seed: Int) -> Sketch {
+  var rng = random.new(seed)
+  (last, purse) = (5 + rng.below(25), 10 + rng.below(90))
+  var doors = List<Door>()
+  for from in 0..last {
+    is_last = from + 1 == last
+    toll = if is_last { purse - rng.below(5) } else { 1 + rng.below(6) }
+    for cost in [priced(1, toll), priced(if is_last { 500 } else { 1 + toll + rng.below(2) }, 0)] {
+      doors.push(Door { from, to: from + 1, is_two_way: false, cost })
+    }
+  }
+
+  Sketch {
+    reloads: List.filled(last + 1, none),
+    landed: [],
+    doors,
+    prizes: [],
+    starts_with: coins(purse),
+    finish: last,
+  }
+}
+
+// A room with up to 9 piles of coins, and a door that takes most of them. There are up to 126 ways
+// to choose as many piles, and the quickest piles are the smallest.
+pub fn random_market(seed: Int) -> Sketch {
+  var rng = random.new(seed)
+  prizes = List.filled_by(6 + rng.below(4), _ => {
+    pile = 1 + rng.below(20)
+    Prize { room: 0, is_objective: false, gives: coins(pile), cost: priced(pile / 2 + 3, 0) }
+  })
+
+  toll = prizes.sum(prize => prize.gives[3]) * (5 + rng.below(4)) / 10
+  Sketch {
+    reloads: [none, none],
+    landed: [],
+    doors: [Door { from: 0, to: 1, is_two_way: false, cost: priced(1, toll) }],
+    prizes,
+    starts_with: coins(0),
+    finish: 1,
+  }
+}
+
+fn coins(count: Int) -> List<Int> { [0, 0, 0, count] }
+
+fn priced(time: Int, toll: Int) -> Cost {
+  Cost { time, needs: coins(0), spends: coins(toll), trick: none, miss: 0 }
 }
 
 fn random_cost(edit rng: Rng) -> Cost {
@@ -67,7 +117,7 @@ pub fn Sketch.text(self) -> Text {
     if reload is some(time) { text.add("checkpoint r{room} reload {time}\n") }
   }
 
-  text.add("start r0{clause("with", [0, 0, @bombs, 0])}\n")
+  text.add("start r0{clause("with", @starts_with)}\n")
   if @finish is some(room) { text.add("finish r{room}\n") }
   for door in @doors {
     arrow = if door.is_two_way { "<->" } else { "->" }
@@ -101,7 +151,7 @@ data Position { room: Int, checkpoint: Int?, counts: List<Int>, collected: List<
 // Tries every move from every position, until no position can be reached any sooner.
 pub fn Sketch.fastest_time(self) -> Int? {
   collected = @prizes.map(_ => false)
-  start = @enter(Position { room: 0, checkpoint: none, counts: [0, 0, @bombs, 0], collected }, 0)
+  start = @enter(Position { room: 0, checkpoint: none, counts: @starts_with, collected }, 0)
   var times = Map.of_pairs([(start, 0)]), pending = Deque<Position>()
   pending.push_back(start)
   while pending.pop_front() is some(here) {

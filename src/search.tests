@@ -75,6 +75,20 @@ test "goes out of its way to set a checkpoint, and returns to it" {
   expect fastest(text) == "shrine door pit +gem ^shrine door in 25000"
 }
 
+test "walks the whole way to keep every bomb for the last door" {
+  // The room before that door is reached in 1 + bombs ways, and the slowest of them is the best.
+  bombs = each(3, 20, 70, 300)
+  var text = "item bomb\nroom r0, end\nstart r0 with {bombs} bomb\nfinish end\n"
+  for to in 1..=bombs {
+    step = "passage r{to - 1} -> r{to}"
+    text.add("room r{to}\n{step} 1 spends bomb\n{step} 2\n")
+  }
+
+  text.add("passage r{bombs} -> end 1 spends {bombs} bomb\npassage r{bombs} -> end {5 * bombs}")
+  outcome = search_with(100_000_000, text)
+  expect outcome.is_finished and outcome.route?.expected_time() == (2 * bombs + 1) * 1000
+}
+
 test "one key doesn't open two doors, however often she passes it" {
   text = """
     room a, b, c
@@ -121,6 +135,16 @@ test "finds the model's fastest time on random maps" {
 
   // The maps are varied enough to be worth comparing.
   expect 800 < with_route < 1_600 and with_return > 100
+}
+
+test "finds the model's fastest time on maps that overfill the narrow sweeps" {
+  for seed in 0..40 {
+    for sketch in [model.random_toll_road(seed), model.random_market(seed)] {
+      outcome = search_with(10_000_000, sketch.text())
+      expect outcome.is_finished
+      expect (seed, outcome.route?.expected_time()) == (seed, sketch.fastest_time())
+    }
+  }
 }
 
 test "whatever the budget, only the fastest time is called finished" (seed: u32, steps: u8) {
