@@ -4,7 +4,7 @@ import ./budget { Budget }
 import ./rates { Rate }
 import ./route { Route, replay }
 import ./search { search }
-import ./world { Move, TrickId, World }
+import ./world { Move, Trick, TrickId, World }
 
 pub data Advice {
   trick: TrickId,
@@ -21,13 +21,36 @@ pub fn rank_tricks(world: World, route: Route, steps: Size) -> List<Advice> {
     every at in 1..result.size { result[at - 1].saving >= result[at].saving }
   }
 
+  // No trick is left out, and no advice is altered on its way to the report.
+  claim if succeeds {
+    every id, trick in world.tricks {
+      if trick.rate.landed < trick.rate.attempts {
+        any advice in result { Int(advice.trick) == id }
+      }
+    }
+  }
+
+  claim if succeeds {
+    every advice in result {
+      any advise returned given { given == advice }
+    }
+  }
+
   var tricks = List<TrickId>()
   for id: TrickId, trick in world.tricks {
+    invariant every i in 0..Int(id) {
+      if world.tricks[i].rate.landed < world.tricks[i].rate.attempts {
+        any listed in tricks { Int(listed) == i }
+      }
+    }
+
     if trick.rate.landed < trick.rate.attempts { tricks.push(id) }
   }
 
   var ranking = List<Advice>(), steps_left = steps
   for at, trick in tricks {
+    invariant ranking.size == at and every i in 0..at { ranking[i].trick == tricks[i] }
+
     share = steps_left / (tricks.size - at)
     var budget = Budget.new(share)
     ranking.push(advise(world, route, trick, edit budget))
@@ -39,6 +62,22 @@ pub fn rank_tricks(world: World, route: Route, steps: Size) -> List<Advice> {
 }
 
 fn advise(world: World, route: Route, trick: TrickId, edit budget: Budget) -> Advice {
+  claim if succeeds { result.trick == trick }
+
+  // A saving is certain only if the one search, with that trick mastered, finished.
+  claim search.search.calls.size <= 1
+  claim before search(mastered) { mastered == with_percent(world, trick, 100) }
+  claim if succeeds {
+    last search returned outcome and result.is_finished == outcome.is_finished
+  }
+
+  // "Wins from" compares today's route with the one that the search found.
+  claim if succeeds and result.reroute_percent is some(percent) {
+    last search returned outcome
+      and outcome.route is some(best)
+      and wins_from(world, trick, percent, route.moves(), best.moves())
+  }
+
   moves = route.moves()
   tries = route.steps.filter(step => world.terms(step.move).risk?.trick == trick)
   retry_time = tries.sum(step => step.retry_time)
@@ -64,10 +103,18 @@ fn advise(world: World, route: Route, trick: TrickId, edit budget: Budget) -> Ad
 
 // Returns the lowest whole percentage, above her record, at which the new moves beat today's.
 fn break_even(world: World, trick: TrickId, today: [Move], new: [Move]) -> Int {
+  claim if succeeds { wins_from(world, trick, result, today, new) }
+
   rate = world.tricks[trick].rate
   var practiced = copy world
   for percent in rate.landed * 100 / rate.attempts + 1..=100 {
+    invariant identical(with_percent(practiced, trick, 0), with_percent(world, trick, 0))
+    invariant every lower in 0..percent {
+      if is_above(rate, lower) { not wins_at(world, trick, lower, today, new) }
+    }
+
     practiced = with_percent(practiced, trick, percent)
+    prove identical(practiced, with_percent(world, trick, percent))
     if time_of(practiced, new) is some(time)
         and time_of(practiced, today) is some(to_beat)
         and time < to_beat {
@@ -78,9 +125,37 @@ fn break_even(world: World, trick: TrickId, today: [Move], new: [Move]) -> Int {
   panic("the new moves are quicker at 100%")
 }
 
+spec fn wins_from(world: World, trick: TrickId, percent: Int, today: [Move], new: [Move]) -> Bool {
+  record = world.tricks[trick].rate
+  is_above(record, percent)
+    and percent <= 100
+    and wins_at(world, trick, percent, today, new)
+    and every lower in 0..percent {
+      if is_above(record, lower) { not wins_at(world, trick, lower, today, new) }
+    }
+}
+
+spec fn is_above(record: Rate, percent: Int) -> Bool {
+  percent * record.attempts > record.landed * 100
+}
+
+// With the trick at this percentage, both lists of moves are routes, and the new one is quicker.
+spec fn wins_at(world: World, trick: TrickId, percent: Int, today: [Move], new: [Move]) -> Bool {
+  practiced = with_percent(world, trick, percent)
+  time_of(practiced, new) returns some(time)
+    and time_of(practiced, today) returns some(to_beat)
+    and time < to_beat
+}
+
 fn time_of(world: World, moves: [Move]) -> Int? { replay(world, moves)?.expected_time() }
 
 fn with_percent(take world: World, trick: TrickId, percent: Int) -> World {
+  claim result == World { ..old world, tricks: result.tricks }
+  claim result.tricks == (old world).tricks.with_item_at(Int(trick), Trick {
+    ..(old world).tricks[trick],
+    rate: Rate { landed: percent, attempts: 100 },
+  })
+
   world.tricks[trick].rate = Rate { landed: percent, attempts: 100 }
   world
 }

@@ -85,3 +85,75 @@ test "each saving is the model's, on random maps" {
 
   expect reroutes > 50
 }
+
+test "whatever the budget, a saving is the model's if it's certain, and otherwise no more" {
+  var uncertain_reroutes = 0
+  for seed in 6_000..6_600 {
+    sketch = model.random_sketch(seed)
+    today = sketch.fastest_time() else continue
+    world = map_file.parse(sketch.text())
+    route = fastest_route(world) else panic("the model found a route")
+    for trick in 0..sketch.landed.size {
+      var practiced = copy sketch
+      practiced.landed[trick] = model.attempts
+      saving = today - (practiced.fastest_time() else panic("practice closes no way"))
+      for steps in 0..600 by 10 {
+        var budget = Budget.new(steps)
+        advice = advise(world, route, TrickId(trick), edit budget)
+        expect advice.retry_time <= advice.saving <= saving
+        if advice.is_finished {
+          expect advice.saving == saving
+          break
+        }
+
+        if advice.reroute_percent is not none { uncertain_reroutes += 1 }
+      }
+    }
+  }
+
+  expect uncertain_reroutes > 0
+}
+
+test "a search that finds another route, and then runs out, isn't certain" {
+  // The clip leads to a toll road. A narrow sweep pays the first toll, and so can't pay the second.
+  text = """
+    room a, b, c, d
+    item coin
+    trick clip 0/5
+    start a with coin
+    finish d
+    passage a -> d 60
+    passage a -> b 1 trick clip
+    passage b -> c 1 spends coin
+    passage b -> c 2
+    passage c -> d 1 spends coin
+    passage c -> d 30
+    """
+  var answers = List
+    .filled_by(200, steps => ranking_of(text, steps)[0])
+    .map(advice => (advice.saving, advice.is_finished))
+  answers.dedup()
+  expect answers == [(0, false), (28_000, false), (56_000, true)]
+}
+
+fn wins_from_percent(record: Str, time: Int, miss: Int, walk: Int) -> Int? {
+  ways = "passage a -> b {walk}\npassage a -> b {time} trick t miss {miss}"
+  ranking_of("room a, b\ntrick t {record}\nstart a\nfinish b\n{ways}")[0].reroute_percent
+}
+
+test "another route can win from just above her record" {
+  expect wins_from_percent("1/10", time: 2, miss: 1, walk: 10) == 12
+  expect wins_from_percent("1/9", time: 2, miss: 1, walk: 9) == 13
+  expect wins_from_percent("0/1", time: 2, miss: 0, walk: 10) == 1
+  expect wins_from_percent("199/200", time: 2, miss: 1000, walk: 3) == 100
+}
+
+test "a trick beats a walk from the first percentage at which its misses cost less than it gains" {
+  for miss in 1..=20 {
+    for gain in 1..=20 {
+      // At p%, the misses cost miss × (100 - p) / p.
+      expect wins_from_percent("0%", time: 2, miss, walk: 2 + gain)
+        == 100 * miss / (miss + gain) + 1
+    }
+  }
+}
