@@ -10,7 +10,8 @@ import ./map_file { BadMap }
 import ./practice
 import ./report
 import ./route { TooLong }
-import ./search { search }
+import ./search { Outcome, search }
+import ./world { World }
 
 type Steps = Int where 1 <= it <= 1_000_000_000_000_000
 
@@ -33,11 +34,39 @@ table Ending    | exit_code: u8 {
 data NotUtf8 {}
 data Answer { text: Text, ending: Ending }
 
+// The output and the exit code say what the search found, and no more.
+spec fn tells(output: [u8], exit_code: u8, outcome: Outcome) -> Bool {
+  match (outcome.route is not none, outcome.is_finished) {
+    (true, true) => exit_code == 0 and output.starts_with("Fastest route\n")
+    (true, false) => exit_code == 0 and output.starts_with("Best route found before the budget")
+    (false, true) => exit_code == 1 and output.starts_with("No route exists\n")
+    (false, false) => exit_code == 4 and output.starts_with("No route found before the budget")
+  }
+}
+
 fn answer(options: Options) -> Answer {
   bytes = io.reader_or_stdin(options.map.path()).read_all()
   world = map_file.parse(bytes.utf8() else fail NotUtf8 {})
-  var budget = Budget.new(options.budget)
-  outcome = search(world, edit budget)
+  describe(world, plan(world, options.budget), options.budget)
+}
+
+fn plan(world: World, steps: Steps) -> Outcome {
+  claim before search(searched, budget) { searched == world and budget.steps_left == steps }
+  claim if succeeds { last search returned outcome and result == outcome }
+
+  var budget = Budget.new(steps)
+  search(world, edit budget)
+}
+
+fn describe(world: World, outcome: Outcome, steps: Steps) -> Answer {
+  claim if succeeds { tells(result.text, result.ending.exit_code, outcome) }
+
+  // The route that's printed is the search's, and the advice is hedged unless that's the fastest.
+  claim if succeeds and outcome.route is some(route) {
+    ranking = practice.rank_tricks(world, route, steps)
+    advice = report.practice_text(world, ranking, is_fastest: outcome.is_finished)
+    result.text == "{report.verdict(outcome)}\n" + report.route_text(world, route) + advice
+  }
 
   verdict = "{report.verdict(outcome)}\n"
   route = outcome.route else {
@@ -45,7 +74,7 @@ fn answer(options: Options) -> Answer {
     return Answer { text: verdict + report.obstacles_text(world), ending: :no_route }
   }
 
-  ranking = practice.rank_tricks(world, route, options.budget)
+  ranking = practice.rank_tricks(world, route, steps)
   advice = report.practice_text(world, ranking, is_fastest: outcome.is_finished)
   Answer { text: verdict + report.route_text(world, route) + advice, ending: :route_printed }
 }
@@ -56,6 +85,30 @@ fn complain(ending: Ending, message: Str) -> u8 {
 }
 
 fn main() -> u8 {
+  // The route is planned once, on the map that was read and with the budget that was asked for.
+  claim plan.calls.size <= 1
+  claim before plan(world, steps) {
+    last map_file.parse returned parsed
+      and world == parsed
+      and any cli.read<Options> returned options { steps == options.budget }
+  }
+
+  claim before describe(world, outcome) {
+    last plan(planned) returned found and world == planned and outcome == found
+  }
+
+  // Its description is all that's printed, and sets the exit code unless the output is lost.
+  claim every describe(_, outcome) returned told {
+    if io.with_stdout failed _ {
+      result == 3
+    } else {
+      io.printed() == told.text.bytes and tells(told.text, result, outcome)
+    }
+  }
+
+  claim if answer failed _ { result == 2 and io.printed() == "" }
+  claim cli.read<Options> failed _ or answer failed _ or describe returned _
+
   options = cli.read<Options>("speedroute") catch e { return cli.report(e) }
   Answer { text, ending } = answer(options) catch e {
     return complain(:bad_input, match e {

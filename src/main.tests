@@ -108,6 +108,41 @@ test "savings are hedged unless their searches finished" with scenarios {
   })
 }
 
+test "a saving by another route is hedged until no better route is left" with scenarios {
+  map = """
+    room a, b, c, d
+    item coin
+    trick clip 0/5
+    start a with coin
+    finish d
+    passage a -> d 60
+    passage a -> b 1 trick clip
+    passage b -> c 1 spends coin
+    passage b -> c 2
+    passage c -> d 1 spends coin
+    passage c -> d 30
+    """
+  with_tool(() => {
+    var advice = List<Text>()
+    for budget in 1..120 {
+      run = run_command("- --budget {budget}", input: map)
+      if not run.stdout.starts_with("Fastest") { continue }
+      after_route = run.stdout.cut_text("go to d").1 else panic("the route is one move")
+      advice.push(after_route.words().list().join(" "))
+    }
+
+    title = "Tricks most worth practicing"
+    warning = "(the budget ran out, so some may be missing or out of order)"
+    columns = "Trick Record Costs now Mastery saves Notes 1. clip 0% 0:00.000"
+    advice.dedup()
+    expect advice == [
+      "No trick worth practicing was found before the budget ran out.",
+      "{title} {warning} {columns} at least 0:28.000 by another route, which wins from 4%",
+      "{title} {columns} 0:56.000 by another route, which wins from 2%",
+    ]
+  })
+}
+
 test "says so when practice wouldn't help" with scenarios {
   with_tool(() => {
     map = "room a, b\ntrick t 1/2\nstart a\nfinish b\npassage a -> b 1\npassage a -> b 2 trick t"
@@ -131,6 +166,17 @@ test "bad input is refused with a reason" with scenarios {
     expect not run_command("-", input: "room \u{1b}[2J").stderr.contains("\u{1b}")
     expect run_command("crater.map --budget 0").exit_code == 2
     expect run_command("").exit_code == 2
+  })
+}
+
+test "a route that's too long to count is refused" with scenarios {
+  map = "trick t 1/1000000\nroom r0\nstart r0\n"
+    + List
+      .filled_by(12_000, at => "room r{at + 1}\npassage r{at} -> r{at + 1} 24:00:00 trick t\n")
+      .join("")
+  with_tool(() => {
+    expect run_command("-", input: "{map}finish r12000")
+      == refused("a route on this map takes too long to count (over 30 million years)")
   })
 }
 

@@ -108,22 +108,25 @@ fn amount_text(world: World, amount: Amount) -> Text {
 // `is_fastest` says whether the route that the savings are measured from is known to be the
 // fastest.
 pub fn practice_text(world: World, ranking: [Advice], is_fastest: Bool) -> Text {
+  claim before advice_row(_, _, advice, said_fastest) {
+    said_fastest == is_fastest and ranking.has(advice)
+  }
+
+  // It begins with a warning, unless every search finished.
+  claim if is_fastest and ranking.all(advice => advice.is_finished) {
+    result.is_empty()
+      or result == "\nMastering any one trick wouldn't save time.\n"
+      or result.starts_with("\nTricks most worth practicing\n")
+  } else {
+    ranking.is_empty()
+      or result == "\nNo trick worth practicing was found before the budget ran out.\n"
+      or result.starts_with("\nTricks most worth practicing (the budget ran out")
+  }
+
   if ranking.is_empty() { return "" }
   var rows: List<List<Text>> = [["", "Trick", "Record", "Costs now", "Mastery saves", "Notes"]]
   for at, advice in ranking.filter(advice => advice.saving > 0) {
-    trick = world.tricks[advice.trick]
-    rows.push([
-      "{at + 1}.",
-      trick.name,
-      trick.rate.percent_text(),
-      times.format(advice.retry_time),
-      hedge(is_fastest, advice.is_finished) + times.format(advice.saving),
-      if advice.reroute_percent is some(percent) {
-        "by another route, which wins from {percent}%"
-      } else {
-        ""
-      },
-    ])
+    rows.push(advice_row(world, at + 1, advice, is_fastest))
   }
 
   is_complete = is_fastest and ranking.all(advice => advice.is_finished)
@@ -140,6 +143,28 @@ pub fn practice_text(world: World, ranking: [Advice], is_fastest: Bool) -> Text 
 
   ranks = unicode.format_table(rows, [:right, :left, :right, :right, :right])
   "\nTricks most worth practicing{caveat}\n{ranks}"
+}
+
+fn advice_row(world: World, rank: Int, advice: Advice, is_fastest: Bool) -> List<Text> {
+  // A saving is a bare time only if both of the searches behind it finished.
+  spec time = times.format(advice.saving)
+  claim if not is_fastest { result[4] == "about {time}" }
+  claim if is_fastest and not advice.is_finished { result[4] == "at least {time}" }
+  claim if is_fastest and advice.is_finished { result[4] == time }
+
+  trick = world.tricks[advice.trick]
+  [
+    "{rank}.",
+    trick.name,
+    trick.rate.percent_text(),
+    times.format(advice.retry_time),
+    hedge(is_fastest, advice.is_finished) + times.format(advice.saving),
+    if advice.reroute_percent is some(percent) {
+      "by another route, which wins from {percent}%"
+    } else {
+      ""
+    },
+  ]
 }
 
 table hedge(is_fastest: Bool, is_finished: Bool) -> Str {
