@@ -26,6 +26,7 @@ spec fn given(world: World, move: Move, item: Int) -> Int {
 
 // How many of an item she holds after these moves. Nothing here stops it from being negative.
 pub spec fn held(world: World, moves: [Move], item: Int) -> Int {
+  if not 0 <= item < world.items.size { return 0 }
   last = moves.last() else return topped_up(world, item, 0, total(world.starts_with, item))
   left = held(world, moves[..moves.size - 1], item) - spent(world, last, item)
   topped_up(world, item, left, given(world, last, item))

@@ -1,5 +1,6 @@
 // A route with its target times. The only way to make one is to replay its moves by the rules.
 import ./legality { held, is_complete, is_legal, may_follow, terms_of }
+import ./optimality { time_taken }
 import ./runner { Runner }
 import ./world { Move, World }
 
@@ -40,12 +41,16 @@ pub fn replay(world: World, moves: [Move]) -> Route? {
     route.moves() == moves and every step in route.steps { is_timed_right(world, step) }
   }
 
+  claim if succeeds and result is some(route) { route.expected_time() == time_taken(world, moves) }
+  claim if fails { time_taken(world, moves) > max_time }
+
   var runner = Runner.at_start(world), steps = List<Step>(), clock = 0
   for at, move in moves {
     invariant runner.is_on(world) and runner.moves == moves[..at]
     invariant every i in 0..at { may_follow(world, moves[..i], moves[i]) }
     invariant steps.map(step => step.move) == moves[..at]
     invariant clock == steps.sum(each => each.clean_time + each.retry_time)
+    invariant clock == time_taken(world, moves[..at])
 
     if not runner.play(world, move) { return none }
     terms = world.terms(move)

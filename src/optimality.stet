@@ -1,0 +1,98 @@
+// What it means for a route to be the fastest, and why a search may pass over some of the ways to
+// begin one. Like legality.stet, this is only for claims.
+import ./legality {
+  checkpoint_after, held, is_complete, is_legal, may_follow, room_after, terms_of,
+}
+import ./world { Move, PickupId, World }
+
+// The time that a move is expected to take, with its retries.
+pub spec fn move_time(world: World, move: Move) -> Int {
+  claim result >= 0
+
+  if move is :return_to(room) { return world.rooms.get(Int(room))?.reload else 0 }
+  terms = terms_of(world, move) else return 0
+  risk = terms.risk else return terms.time
+  terms.time + (world.tricks.get(Int(risk.trick))?.rate.retry_time(risk.miss) else 0)
+}
+
+pub spec fn time_taken(world: World, moves: [Move]) -> Int {
+  claim result >= 0
+
+  moves.sum(move => move_time(world, move))
+}
+
+// The moves keep the rules, though they may not complete the run.
+pub spec fn is_playable(world: World, moves: [Move]) -> Bool {
+  every at, move in moves { may_follow(world, moves[..at], move) }
+}
+
+// A run that's over by this time on the clock, after at most this many more moves. Moves can take
+// no time, so it's their number that shows a search to be getting closer.
+pub spec data Aim { deadline: Int, moves_left: Int }
+
+pub spec fn Aim.after_a_move(self) -> Aim { Aim { ..self, moves_left: @moves_left - 1 } }
+
+// After the moves that are done, there's a legal way to meet the aim.
+pub spec fn can_meet(world: World, done: [Move], aim: Aim) -> Bool {
+  opaque
+
+  decreases aim.moves_left + 1
+
+  if aim.moves_left < 0 or time_taken(world, done) > aim.deadline { return false }
+  is_complete(world, done) or any move: Move {
+    may_follow(world, done, move) and can_meet(world, done + [move], aim.after_a_move())
+  }
+}
+
+// Each part of a legal route can go on to meet that route's time.
+pub proof fn a_route_meets_its_time(world: World, moves: [Move], done: Int) {
+  require is_legal(world, moves), 0 <= done <= moves.size
+  decreases moves.size - done
+  claim can_meet(world, moves[..done], Aim {
+    deadline: time_taken(world, moves),
+    moves_left: moves.size - done,
+  })
+
+  if done < moves.size {
+    a_route_meets_its_time(world, moves, done + 1)
+    prove moves[..done] + [moves[done]] == moves[..done + 1]
+  }
+}
+
+// She's in the same place no later, with as much of everything, the same objectives, and no other
+// pickup used up.
+pub spec fn is_as_good(world: World, mine: [Move], other: [Move]) -> Bool {
+  room_after(world, mine) == room_after(world, other)
+    and checkpoint_after(world, mine) == checkpoint_after(world, other)
+    and time_taken(world, mine) <= time_taken(world, other)
+    and (every item in 0..world.items.size { held(world, mine, item) >= held(world, other, item) })
+    and every id: PickupId {
+      if world.pickups.get(Int(id))?.is_objective == true {
+        mine.has(:collect(id)) == other.has(:collect(id))
+      } else {
+        not mine.has(:collect(id)) or other.has(:collect(id))
+      }
+    }
+}
+
+proof fn stays_as_good(world: World, mine: [Move], other: [Move], move: Move) {
+  require is_as_good(world, mine, other), may_follow(world, other, move)
+  claim may_follow(world, mine, move)
+  claim is_as_good(world, mine + [move], other + [move])
+}
+
+// Holding more never closes a way.
+pub proof fn as_good_meets_as_much(world: World, mine: [Move], other: [Move], aim: Aim) {
+  require is_as_good(world, mine, other), can_meet(world, other, aim)
+  decreases aim.moves_left + 1
+  claim can_meet(world, mine, aim)
+
+  prove every move: Move {
+    if may_follow(world, other, move) and can_meet(world, other + [move], aim.after_a_move()) {
+      may_follow(world, mine, move) and can_meet(world, mine + [move], aim.after_a_move())
+    }
+  } by {
+    stays_as_good(world, mine, other, move)
+    as_good_meets_as_much(world, mine + [move], other + [move], aim.after_a_move())
+  }
+}
