@@ -26,6 +26,20 @@ pub spec fn is_playable(world: World, moves: [Move]) -> Bool {
   every at, move in moves { may_follow(world, moves[..at], move) }
 }
 
+// Whether she has collected each of the map's pickups.
+pub spec fn flags_after(world: World, moves: [Move]) -> [Bool] {
+  claim result.size == world.pickups.size
+  claim every id: PickupId {
+    if result.get(Int(id)) is some(flag) { flag == moves.has(:collect(id)) }
+  }
+
+  range_list(0, world.pickups.size)
+    .map(id => moves.any(move => move is :collect(got) and Int(got) == id))
+}
+
+// Any number of moves, for a claim to range over.
+pub spec data Opening { moves: List<Move> }
+
 // A run that's over by this time on the clock, after at most this many more moves. Moves can take
 // no time, so it's their number that shows a search to be getting closer.
 pub spec data Aim { deadline: Int, moves_left: Int }

@@ -1,9 +1,13 @@
 // What the runner could get to if nothing were ever spent, and she could go back to any room that
 // she has seen. That's quick to work out, and no real route gets to anything else.
+part proofs/reach
+
 import bitset { BitSet }
 import ./atlas { Atlas }
-import ./inventory { Inventory }
-import ./world { Move, PassageId, PickupId, RoomId, World }
+import ./inventory { Inventory, total }
+import ./legality { checkpoint_after, held, is_within_skill, may_follow, room_after, terms_of }
+import ./optimality { Aim, Opening, can_meet, flags_after }
+import ./world { Amount, Move, PassageId, PickupId, RoomId, World }
 
 pub type Reach {
   pub readonly rooms: SideTable<RoomId, Bool>,
@@ -16,6 +20,40 @@ pub fn Reach.new(world: World, atlas: Atlas, without: PickupId? = none) -> Reach
   Reach.from(world, atlas, [world.start], Inventory.at_start(world), BitSet.new(), without)
 }
 
+// These are her room and her checkpoint, her inventory and her pickups, after the moves.
+pub spec fn is_position_after(
+  world: World,
+  done: [Move],
+  rooms: [RoomId],
+  inventory: Inventory,
+  collected: BitSet,
+) -> Bool {
+  rooms.has(room_after(world, done))
+    and (if checkpoint_after(world, done) is some(room) { rooms.has(room) })
+    and inventory.counts.size == world.items.size
+    and (every item, count in inventory.counts { count == held(world, done, item) })
+    and every id, flag in flags_after(world, done) { flag == collected.has(id) }
+}
+
+pub spec fn can_complete_from(
+  world: World,
+  rooms: [RoomId],
+  inventory: Inventory,
+  collected: BitSet,
+) -> Bool {
+  any done: Opening, aim: Aim {
+    is_position_after(world, done.moves, rooms, inventory, collected)
+      and can_meet(world, done.moves, aim)
+  }
+}
+
+pub spec fn Reach.has_every_goal(self, world: World) -> Bool {
+  (if world.finish is some(room) { @rooms.get(room) == true })
+    and every id, pickup in world.pickups {
+      not pickup.is_objective or @pickups.items.get(id) == true
+    }
+}
+
 // Starts partway through a run. The pickups that she has already collected count as reached.
 pub fn Reach.from(
   world: World,
@@ -25,6 +63,14 @@ pub fn Reach.from(
   collected: BitSet,
   without: PickupId? = none,
 ) -> Reach {
+  // If the run can be completed from here, nothing that it needs is said to be out of reach.
+  claim if atlas.is_of(world)
+      and without is none
+      and can_complete_from(world, rooms, old inventory, collected) {
+    result.has_every_goal(world)
+  }
+
+  spec at_first = inventory
   var reach = Reach {
     rooms: SideTable<RoomId, Bool>.filled(world.rooms, false),
     passages: SideTable<PassageId, Bool>.filled(world.passages, false),
@@ -32,14 +78,31 @@ pub fn Reach.from(
   }
 
   var untried = List<Move>(), blocked = List<Move>(), has_gained = false
-  for room in rooms { reach.enter(atlas, room, edit untried) }
+  spec had = reach.pickups.items
+  for at, room in rooms {
+    invariant reach.pickups.items == had
+    invariant every entered in rooms[..at] { reach.rooms.get(entered) == true }
+    invariant reach.has_edges_in(world, atlas, untried, blocked)
+
+    reach.enter(atlas, room, edit untried)
+  }
+
   while untried.pop() is some(move) {
+    invariant every room in rooms { reach.rooms.get(room) == true }
+    invariant reach.has_gathered(world, had, at_first, inventory)
+    invariant reach.has_edges_in(world, atlas, untried, blocked)
+    invariant has_gained
+      or without is not none
+      or every edge in blocked { edge is :return_to(_) or is_blocked(world, inventory, edge) }
+    invariant not (untried.is_empty() and has_gained)
+
     match move {
       :walk(id) if inventory.can_meet(world.passages[id].terms) => {
         reach.passages[id] = true
         reach.enter(atlas, world.passages[id].to, edit untried)
       }
       :collect(id) if without != id and inventory.can_meet(world.pickups[id].terms) => {
+        proof gifts_with_one_more(world, reach.pickups.items, Int(id))
         reach.pickups[id] = true
         inventory.add(world, world.pickups[id].gives)
         has_gained = true
@@ -53,10 +116,24 @@ pub fn Reach.from(
     }
   }
 
+  proof if atlas.is_of(world) and without is none {
+    every_goal_is_reached(world, reach, inventory, rooms, at_first, collected, had)
+  }
+
   reach
 }
 
 fn Reach.enter(edit self, atlas: Atlas, room: RoomId, edit untried: List<Move>) {
+  claim @rooms.items == (old @rooms.items).with_item_at(Int(room), true)
+  claim @rooms.get(room) == true
+  claim every move in old untried { untried.has(move) }
+  claim if not (old @rooms)[room] {
+    (every exit in atlas.exits[room] { untried.has(:walk(exit.passage)) })
+      and every stop in atlas.stops[room] {
+        @pickups.get(stop.pickup) == true or untried.has(:collect(stop.pickup))
+      }
+  }
+
   if @rooms[room] { return }
   @rooms[room] = true
   for exit in atlas.exits[room] { untried.push(:walk(exit.passage)) }
@@ -81,5 +158,7 @@ pub fn Reach.missing_finish(self, world: World) -> RoomId? {
 
 // If this is false, no route exists.
 pub fn Reach.has_everything(self, world: World) -> Bool {
+  claim result == @has_every_goal(world)
+
   @missing_objectives(world).is_empty() and @missing_finish(world) is none
 }
