@@ -5,7 +5,7 @@ import ./bound { Bound }
 import ./budget { Budget, OutOfBudget }
 import ./legality { is_legal }
 import ./route { Route, is_timed_right, replay }
-import ./sweep { Record, sweep }
+import ./sweep { Record, is_true_record, sweep }
 import ./world { Move, World }
 
 // If the search finished, the route is the fastest, or there's none at all. If it didn't, the route
@@ -32,6 +32,8 @@ pub fn search(world: World, edit budget: Budget, known: [Move] = []) -> Outcome 
 }
 
 fn sweep_until_done(world: World, edit record: Record?, edit budget: Budget) {
+  proved require is_true_record(world, record)
+  claim is_true_record(world, record)
   claim if succeeds {
     Budget.spend never failed and (last sweep returned true or Bound.new returned none)
   }

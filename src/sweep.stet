@@ -4,11 +4,15 @@
 // each layer only leads to the next. Among the states with one set of pickups, Dijkstra's algorithm
 // finds the quickest ways to the other pickups. If a pass never has to drop a state for lack of
 // room, it has ruled out every faster route.
+part proofs/sweep
+
 import bitset { BitSet }
 import ./atlas { Atlas, Exit, Stop }
 import ./bound { Bound, Todo }
 import ./budget { Budget }
 import ./inventory { Inventory }
+import ./legality { checkpoint_after, held, is_complete, is_legal, may_follow, room_after }
+import ./optimality { flags_after, is_playable, time_taken }
 import ./reach { Reach }
 import ./route { TooLong, max_time }
 import ./world { Move, PickupId, RoomId, Terms, World }
@@ -37,6 +41,11 @@ type Entry { collected: BitSet, state: State, best_case: Int }
 // The fastest moves that any pass has found so far.
 pub data Record { moves: List<Move>, time: Int }
 
+pub spec fn is_true_record(world: World, record: Record?) -> Bool {
+  best = record else return true
+  is_legal(world, best.moves) and best.time == time_taken(world, best.moves)
+}
+
 type Sweep {
   world: read World,
   atlas: read Atlas,
@@ -63,6 +72,8 @@ pub fn sweep(
   edit record: Record?,
   edit budget: Budget,
 ) -> Bool {
+  proved require atlas.is_of(world), is_true_record(world, record)
+  claim is_true_record(world, record)
   claim if succeeds { Budget.spend never failed }
 
   var pass = Sweep {
@@ -76,7 +87,11 @@ pub fn sweep(
 
   pass.explore(BitSet.new(), [first_state(world, bound)], edit record, edit budget)
   while not pass.next_layer.is_empty() {
+    invariant pass.has_real_layer() and pass.queue.is_empty() and is_true_record(world, record)
+
     for (collected, starts) in pass.take_layer() {
+      invariant pass.has_real_layer() and pass.queue.is_empty() and is_true_record(world, record)
+
       pass.explore(collected, starts, edit record, edit budget)
     }
   }
@@ -85,6 +100,8 @@ pub fn sweep(
 }
 
 fn first_state(world: World, bound: Bound) -> State {
+  claim result.moves().is_empty() and result.is_after(world, [])
+
   State {
     room: world.start,
     checkpoint: world.checkpoint_on_entering(world.start, none),
@@ -97,10 +114,20 @@ fn first_state(world: World, bound: Bound) -> State {
 
 // Returns the next layer's states, grouped by their pickups.
 fn Sweep.take_layer(edit self) -> List<(BitSet, List<State>)> {
+  proved require @has_real_layer()
+  claim @next_layer.is_empty()
+  claim every (collected, starts) in result {
+    every state in starts { state.is_real(@world, collected) }
+  }
+
   @trim_layer()
   @cutoff = no_limit
   var groups = Map<List<u64>, List<State>>()
   for entry in replace(edit @next_layer, []) {
+    invariant every words, states in groups {
+      every state in states { state.is_real(@world, BitSet.of_words(words)) }
+    }
+
     groups.get_or_insert(entry.collected.key(), []).push(entry.state)
   }
 
@@ -108,6 +135,9 @@ fn Sweep.take_layer(edit self) -> List<(BitSet, List<State>)> {
 }
 
 fn Sweep.trim_layer(edit self) {
+  proved require @has_real_layer()
+  claim @has_real_layer()
+
   if @next_layer.size <= @width { return }
   @next_layer.sort_by_int(entry => entry.best_case)
   @cutoff = @next_layer[@width].best_case
@@ -123,14 +153,28 @@ fn Sweep.explore(
   edit record: Record?,
   edit budget: Budget,
 ) {
+  proved require @has_real_states(collected), is_true_record(@world, record)
+  proved require every state in starts { state.is_real(@world, collected) }
+  claim is_true_record(@world, record)
+  claim if succeeds { @has_real_layer() and @queue.is_empty() }
+  claim if succeeds { Budget.spend never failed }
+
   budget.spend(starts.size)
-  for state in starts { @queue.push(state, is_earlier) }
+  for state in starts {
+    invariant @has_real_states(collected)
+
+    @queue.push(state, is_earlier)
+  }
+
   has_objectives = has_every_objective(@world, collected)
 
   var visited = List<RoomId>()
   while @queue.pop(is_earlier) is some(state) {
+    invariant @has_real_states(collected) and is_true_record(@world, record)
+
     if state.time >= @time_to_beat or @is_outdone(state, edit budget) { continue }
     if has_objectives and (@world.finish is none or @world.finish == state.room) {
+      proof ends_a_route(@world, collected, state)
       record = Record { moves: moves_of(state.trail), time: state.time }
       @time_to_beat = state.time
     } else if @settled[state.room].size == @width {
@@ -146,10 +190,16 @@ fn Sweep.explore(
 }
 
 fn Sweep.try_every_move(edit self, collected: BitSet, state: State, edit budget: Budget) {
+  proved require @has_real_states(collected), state.is_real(@world, collected)
+  claim if succeeds { @has_real_states(collected) }
+  claim if succeeds { Budget.spend never failed }
+
   (world, atlas) = (@world, @atlas)
   budget.spend(atlas.exits[state.room].size + atlas.stops[state.room].size + 1)
 
   for exit in atlas.exits[state.room] {
+    invariant @has_real_states(collected)
+
     next = state.after_exit(world, exit) else continue
     @enqueue(next, :walk(exit.passage), edit budget)
   }
@@ -160,6 +210,8 @@ fn Sweep.try_every_move(edit self, collected: BitSet, state: State, edit budget:
   }
 
   for stop in atlas.stops[state.room] {
+    invariant @has_real_states(collected)
+
     if collected.has(Int(stop.pickup)) { continue }
     next = state.after_stop(world, stop) else continue
     @add_to_next_layer(collected, next, stop.pickup, edit budget)
@@ -167,6 +219,14 @@ fn Sweep.try_every_move(edit self, collected: BitSet, state: State, edit budget:
 }
 
 fn Sweep.enqueue(edit self, take state: State, move: Move, edit budget: Budget) {
+  spec done = (old state).moves() + [move]
+  proved require state.is_after(@world, done)
+  claim every collected: BitSet {
+    if succeeds and (old self).has_real_states(collected) and collects(@world, done, collected) {
+      @has_real_states(collected)
+    }
+  }
+
   if @is_outdone(state, edit budget) or @best_case(state) is none { return }
   state.extend_trail(move)
   @queue.push(state, is_earlier)
@@ -179,6 +239,10 @@ fn Sweep.add_to_next_layer(
   pickup: PickupId,
   edit budget: Budget,
 ) {
+  proved require @has_real_layer(), collects(@world, state.moves(), before)
+  proved require state.is_after(@world, state.moves() + [:collect(pickup)])
+  claim if succeeds { @has_real_layer() }
+
   state.todo = @bound.after_collecting(state.todo, pickup)
   best_case = @best_case(state) else return
   budget.spend(steps_per_entry + @world.items.size)
@@ -219,6 +283,13 @@ fn Sweep.is_outdone(self, state: State, edit budget: Budget) -> Bool {
 }
 
 fn State.after_exit(self, world: World, exit: Exit) -> State? {
+  spec move = Move.walk(exit.passage)
+  proved require @is_after(world, @moves()), exit.is_from(world, Int(@room))
+  claim if succeeds { (result is not none) == may_follow(world, @moves(), move) }
+  claim if succeeds and result is some(next) {
+    next.moves() == @moves() and next.is_after(world, @moves() + [move])
+  }
+
   State {
     room: exit.to,
     checkpoint: world.checkpoint_on_entering(exit.to, @checkpoint),
@@ -231,9 +302,18 @@ fn State.after_exit(self, world: World, exit: Exit) -> State? {
 
 // Returns none if she can't collect the pickup, or would gain nothing by it.
 fn State.after_stop(self, world: World, stop: Stop) -> State? {
+  spec move = Move.collect(stop.pickup)
+  proved require @is_after(world, @moves()), stop.is_in(world, Int(@room)), not @moves().has(move)
+  claim if succeeds and result is some(next) {
+    next.moves() == @moves() and next.is_after(world, @moves() + [move])
+  }
+
   pickup = world.pickups[stop.pickup]
   var inventory = try @inventory_after(pickup.terms)
-  if not pickup.gives.is_empty() { inventory.edit_value(held => held.add(world, pickup.gives)) }
+  if not pickup.gives.is_empty() {
+    inventory.edit_value(items => items.add(world, pickup.gives))
+  }
+
   if not pickup.is_objective and @inventory.covers(inventory) { return none }
   State { ..self, inventory, time: @time_after(stop.time) }
 }
@@ -256,6 +336,8 @@ fn State.extend_trail(edit self, move: Move) {
 fn is_earlier(a: State, b: State) -> Bool { a.time < b.time }
 
 fn has_every_objective(world: World, collected: BitSet) -> Bool {
+  claim result == every id, pickup in world.pickups { not pickup.is_objective or collected.has(id) }
+
   for id, pickup in world.pickups {
     if pickup.is_objective and not collected.has(id) { return false }
   }
@@ -264,8 +346,12 @@ fn has_every_objective(world: World, collected: BitSet) -> Bool {
 }
 
 fn moves_of(trail: Frozen<Trail>?) -> List<Move> {
+  claim result == moves_along(trail)
+
   var moves = List<Move>(), rest = trail
   while rest is some(last) {
+    invariant moves_along(rest) + moves.reversed() == moves_along(trail)
+
     moves.push(last.move)
     rest = last.before
   }
