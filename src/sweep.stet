@@ -56,9 +56,12 @@ type Sweep {
   next_layer: List<Entry> = [],
   cutoff: Int = no_limit,  // A best case that's too late for the next layer, once it's full.
 
-  // These two are for the set of pickups that's being explored.
+  // The rest are for the set of pickups that's being explored.
+  collected: BitSet = BitSet.new(),
+  has_objectives: Bool = false,
   queue: Heap<State> = Heap(),
   settled: SideTable<RoomId, List<State>>,
+  visited: List<RoomId> = [],  // the rooms that have a settled state
 }
 
 // Looks for moves that beat the record, with at most `width` states in each layer and in each room.
@@ -153,52 +156,66 @@ fn Sweep.explore(
   edit record: Record?,
   edit budget: Budget,
 ) {
-  proved require @has_real_states(collected), is_true_record(@world, record)
+  proved require @atlas.is_of(@world),
+    @has_real_layer(),
+    @queue.is_empty(),
+    is_true_record(@world, record)
   proved require every state in starts { state.is_real(@world, collected) }
   claim is_true_record(@world, record)
   claim if succeeds { @has_real_layer() and @queue.is_empty() }
   claim if succeeds { Budget.spend never failed }
 
   budget.spend(starts.size)
+  @collected = collected
+  @has_objectives = has_every_objective(@world, collected)
   for state in starts {
-    invariant @has_real_states(collected)
+    invariant @has_real_states()
 
     @queue.push(state, is_earlier)
   }
 
-  has_objectives = has_every_objective(@world, collected)
-
-  var visited = List<RoomId>()
   while @queue.pop(is_earlier) is some(state) {
-    invariant @has_real_states(collected) and is_true_record(@world, record)
+    invariant @has_real_states() and is_true_record(@world, record)
 
-    if state.time >= @time_to_beat or @is_outdone(state, edit budget) { continue }
-    if has_objectives and (@world.finish is none or @world.finish == state.room) {
-      proof ends_a_route(@world, collected, state)
-      record = Record { moves: moves_of(state.trail), time: state.time }
-      @time_to_beat = state.time
-    } else if @settled[state.room].size == @width {
-      @has_dropped = true
-    } else {
-      if @settled[state.room].is_empty() { visited.push(state.room) }
-      @settled[state.room].push(state)
-      @try_every_move(collected, state, edit budget)
-    }
+    @visit(state, edit record, edit budget)
   }
 
-  for room in visited { @settled[room].clear() }
+  for room in @visited { @settled[room].clear() }
+  @visited.clear()
 }
 
-fn Sweep.try_every_move(edit self, collected: BitSet, state: State, edit budget: Budget) {
-  proved require @has_real_states(collected), state.is_real(@world, collected)
-  claim if succeeds { @has_real_states(collected) }
+fn Sweep.visit(edit self, state: State, edit record: Record?, edit budget: Budget) {
+  proved require @has_real_states(),
+    state.is_real(@world, @collected),
+    is_true_record(@world, record)
+  claim is_true_record(@world, record)
+  claim if succeeds { @has_real_states() }
+  claim if succeeds { Budget.spend never failed }
+
+  if state.time >= @time_to_beat or @is_outdone(state, edit budget) { return }
+  if @has_objectives and (@world.finish is none or @world.finish == state.room) {
+    proof ends_a_route(@world, @collected, state)
+    record = Record { moves: moves_of(state.trail), time: state.time }
+    @time_to_beat = state.time
+  } else if @settled[state.room].size == @width {
+    @has_dropped = true
+  } else {
+    if @settled[state.room].is_empty() { @visited.push(state.room) }
+    @settled[state.room].push(state)
+    @try_every_move(state, edit budget)
+  }
+}
+
+fn Sweep.try_every_move(edit self, state: State, edit budget: Budget) {
+  proved require @has_real_states(), state.is_real(@world, @collected)
+  claim if succeeds { @has_real_states() }
   claim if succeeds { Budget.spend never failed }
 
   (world, atlas) = (@world, @atlas)
   budget.spend(atlas.exits[state.room].size + atlas.stops[state.room].size + 1)
 
   for exit in atlas.exits[state.room] {
-    invariant @has_real_states(collected)
+    invariant @has_real_states()
 
     next = state.after_exit(world, exit) else continue
     @enqueue(next, :walk(exit.passage), edit budget)
@@ -210,43 +227,35 @@ fn Sweep.try_every_move(edit self, collected: BitSet, state: State, edit budget:
   }
 
   for stop in atlas.stops[state.room] {
-    invariant @has_real_states(collected)
+    invariant @has_real_states()
 
-    if collected.has(Int(stop.pickup)) { continue }
+    if @collected.has(Int(stop.pickup)) { continue }
     next = state.after_stop(world, stop) else continue
-    @add_to_next_layer(collected, next, stop.pickup, edit budget)
+    @add_to_next_layer(next, stop.pickup, edit budget)
   }
 }
 
 fn Sweep.enqueue(edit self, take state: State, move: Move, edit budget: Budget) {
   spec done = (old state).moves() + [move]
-  proved require state.is_after(@world, done)
-  claim every collected: BitSet {
-    if succeeds and (old self).has_real_states(collected) and collects(@world, done, collected) {
-      @has_real_states(collected)
-    }
-  }
+  proved require @has_real_states(),
+    state.is_after(@world, done),
+    collects(@world, done, @collected)
+  claim if succeeds { @has_real_states() }
 
   if @is_outdone(state, edit budget) or @best_case(state) is none { return }
   state.extend_trail(move)
   @queue.push(state, is_earlier)
 }
 
-fn Sweep.add_to_next_layer(
-  edit self,
-  before: BitSet,
-  take state: State,
-  pickup: PickupId,
-  edit budget: Budget,
-) {
-  proved require @has_real_layer(), collects(@world, state.moves(), before)
+fn Sweep.add_to_next_layer(edit self, take state: State, pickup: PickupId, edit budget: Budget) {
+  proved require @has_real_layer(), collects(@world, state.moves(), @collected)
   proved require state.is_after(@world, state.moves() + [:collect(pickup)])
   claim if succeeds { @has_real_layer() }
 
   state.todo = @bound.after_collecting(state.todo, pickup)
   best_case = @best_case(state) else return
   budget.spend(steps_per_entry + @world.items.size)
-  var collected = copy before
+  var collected = copy @collected
   collected.add(Int(pickup))
 
   // States that skipped ahead and can't get back can fill a narrow sweep. The test for them is

@@ -34,10 +34,11 @@ spec fn Sweep.has_real_layer(self) -> Bool {
   every entry in @next_layer { entry.state.is_real(@world, entry.collected) }
 }
 
-spec fn Sweep.has_real_states(self, collected: BitSet) -> Bool {
+spec fn Sweep.has_real_states(self) -> Bool {
   @atlas.is_of(@world)
     and @has_real_layer()
-    and every state in @queue.items() { state.is_real(@world, collected) }
+    and @has_objectives == has_every_objective(@world, @collected)
+    and every state in @queue.items() { state.is_real(@world, @collected) }
 }
 
 proof fn ends_a_route(world: World, collected: BitSet, state: State) {
