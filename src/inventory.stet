@@ -76,6 +76,10 @@ pub fn Inventory.add(edit self, world: World, gives: [Amount]) {
 
 // With this inventory she can do all that she could with the other.
 pub fn Inventory.covers(self, other: Inventory) -> Bool {
+  claim if result {
+    every item, count in @counts { other.counts.get(item) is some(less) and less <= count }
+  }
+
   for item, count in @counts {
     if count < other.counts[item] { return false }
   }

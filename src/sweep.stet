@@ -12,7 +12,7 @@ import ./bound { Bound, Todo }
 import ./budget { Budget }
 import ./inventory { Inventory }
 import ./legality { checkpoint_after, held, is_complete, is_legal, may_follow, room_after }
-import ./optimality { flags_after, is_playable, time_taken }
+import ./optimality { Opening, flags_after, is_as_good, is_playable, time_taken }
 import ./reach { Reach }
 import ./route { TooLong, max_time }
 import ./world { Move, PickupId, RoomId, Terms, World }
@@ -90,10 +90,10 @@ pub fn sweep(
 
   pass.explore(BitSet.new(), [first_state(world, bound)], edit record, edit budget)
   while not pass.next_layer.is_empty() {
-    invariant pass.has_real_layer() and pass.queue.is_empty() and is_true_record(world, record)
+    invariant pass.is_idle() and is_true_record(world, record)
 
     for (collected, starts) in pass.take_layer() {
-      invariant pass.has_real_layer() and pass.queue.is_empty() and is_true_record(world, record)
+      invariant pass.is_idle() and is_true_record(world, record)
 
       pass.explore(collected, starts, edit record, edit budget)
     }
@@ -156,40 +156,46 @@ fn Sweep.explore(
   edit record: Record?,
   edit budget: Budget,
 ) {
-  proved require @atlas.is_of(@world),
-    @has_real_layer(),
-    @queue.is_empty(),
-    is_true_record(@world, record)
+  proved require @is_idle(), is_true_record(@world, record)
   proved require every state in starts { state.is_real(@world, collected) }
   claim is_true_record(@world, record)
-  claim if succeeds { @has_real_layer() and @queue.is_empty() }
+  claim if succeeds { @is_idle() }
   claim if succeeds { Budget.spend never failed }
 
   budget.spend(starts.size)
   @collected = collected
   @has_objectives = has_every_objective(@world, collected)
   for state in starts {
-    invariant @has_real_states()
+    invariant @is_in_order() and every states in @settled.items { states.is_empty() }
 
     @queue.push(state, is_earlier)
   }
 
   while @queue.pop(is_earlier) is some(state) {
-    invariant @has_real_states() and is_true_record(@world, record)
+    invariant @is_in_order() and is_true_record(@world, record)
 
     @visit(state, edit record, edit budget)
   }
 
-  for room in @visited { @settled[room].clear() }
+  for at, room in @visited {
+    invariant every states in @settled.items {
+      every state in states { @visited[at..].has(state.room) }
+    }
+
+    invariant @has_real_rooms()
+
+    @settled[room].clear()
+  }
+
   @visited.clear()
 }
 
 fn Sweep.visit(edit self, state: State, edit record: Record?, edit budget: Budget) {
-  proved require @has_real_states(),
-    state.is_real(@world, @collected),
-    is_true_record(@world, record)
+  proved require @has_settled_by(state.time),
+    every other in @queue.items() { state.time <= other.time }
+  proved require @is_in_order(), state.is_real(@world, @collected), is_true_record(@world, record)
   claim is_true_record(@world, record)
-  claim if succeeds { @has_real_states() }
+  claim if succeeds { @is_in_order() }
   claim if succeeds { Budget.spend never failed }
 
   if state.time >= @time_to_beat or @is_outdone(state, edit budget) { return }
@@ -207,15 +213,15 @@ fn Sweep.visit(edit self, state: State, edit record: Record?, edit budget: Budge
 }
 
 fn Sweep.try_every_move(edit self, state: State, edit budget: Budget) {
-  proved require @has_real_states(), state.is_real(@world, @collected)
-  claim if succeeds { @has_real_states() }
+  proved require @is_in_order(), state.is_real(@world, @collected), @has_settled_by(state.time)
+  claim if succeeds { @is_in_order() }
   claim if succeeds { Budget.spend never failed }
 
   (world, atlas) = (@world, @atlas)
   budget.spend(atlas.exits[state.room].size + atlas.stops[state.room].size + 1)
 
   for exit in atlas.exits[state.room] {
-    invariant @has_real_states()
+    invariant @is_in_order()
 
     next = state.after_exit(world, exit) else continue
     @enqueue(next, :walk(exit.passage), edit budget)
@@ -227,7 +233,7 @@ fn Sweep.try_every_move(edit self, state: State, edit budget: Budget) {
   }
 
   for stop in atlas.stops[state.room] {
-    invariant @has_real_states()
+    invariant @is_in_order()
 
     if @collected.has(Int(stop.pickup)) { continue }
     next = state.after_stop(world, stop) else continue
@@ -237,10 +243,9 @@ fn Sweep.try_every_move(edit self, state: State, edit budget: Budget) {
 
 fn Sweep.enqueue(edit self, take state: State, move: Move, edit budget: Budget) {
   spec done = (old state).moves() + [move]
-  proved require @has_real_states(),
-    state.is_after(@world, done),
-    collects(@world, done, @collected)
-  claim if succeeds { @has_real_states() }
+  proved require @has_settled_by(state.time)
+  proved require @is_in_order(), state.is_after(@world, done), collects(@world, done, @collected)
+  claim if succeeds { @is_in_order() }
 
   if @is_outdone(state, edit budget) or @best_case(state) is none { return }
   state.extend_trail(move)
@@ -284,6 +289,16 @@ fn Sweep.is_stranded(self, collected: BitSet, state: State, edit budget: Budget)
 // She has already been here, no later, with the same checkpoint and at least as much of everything.
 // Holding more never closes a way, so this state can't lead anywhere sooner.
 fn Sweep.is_outdone(self, state: State, edit budget: Budget) -> Bool {
+  proved require @has_real_rooms(), @has_settled_by(state.time)
+  claim every done: Opening {
+    if succeeds
+        and result
+        and state.is_after(@world, done.moves)
+        and collects(@world, done.moves, @collected) {
+      any other in @settled[state.room] { is_as_good(@world, other.moves(), done.moves) }
+    }
+  }
+
   earlier = @settled[state.room]
   budget.spend(earlier.size)
   earlier.any(

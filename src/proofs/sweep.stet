@@ -34,11 +34,40 @@ spec fn Sweep.has_real_layer(self) -> Bool {
   every entry in @next_layer { entry.state.is_real(@world, entry.collected) }
 }
 
-spec fn Sweep.has_real_states(self) -> Bool {
+// No state that's settled is later than this.
+spec fn Sweep.has_settled_by(self, time: Int) -> Bool {
+  every states in @settled.items {
+    every state in states { state.time <= time }
+  }
+}
+
+spec fn Sweep.has_real_rooms(self) -> Bool {
+  every room, states in @settled.items {
+    every state in states {
+      state.is_real(@world, @collected) and Int(state.room) == room and @visited.has(state.room)
+    }
+  }
+}
+
+// What holds while a set of pickups is explored. The states are real, and are settled in order of
+// time.
+spec fn Sweep.is_in_order(self) -> Bool {
   @atlas.is_of(@world)
     and @has_real_layer()
+    and @has_real_rooms()
     and @has_objectives == has_every_objective(@world, @collected)
-    and every state in @queue.items() { state.is_real(@world, @collected) }
+    and is_heap(@queue.items(), is_earlier)
+    and every state in @queue.items() {
+      state.is_real(@world, @collected) and @has_settled_by(state.time)
+    }
+}
+
+// What holds between one set of pickups and the next.
+spec fn Sweep.is_idle(self) -> Bool {
+  @atlas.is_of(@world)
+    and @has_real_layer()
+    and @queue.is_empty()
+    and every states in @settled.items { states.is_empty() }
 }
 
 proof fn ends_a_route(world: World, collected: BitSet, state: State) {
