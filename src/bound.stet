@@ -7,8 +7,10 @@
 import ./atlas { Atlas }
 import ./budget { Budget }
 import ./goals { Distances, Goal, find_goals, unreachable }
+import ./legality { checkpoint_after, room_after }
+import ./optimality { Aim, Opening, can_meet, is_playable, time_taken }
 import ./reach { Reach }
-import ./world { PickupId, RoomId, World }
+import ./world { Move, PickupId, RoomId, World }
 
 // The table for this many has a million entries.
 pub const max_waypoints = 16
@@ -26,6 +28,36 @@ pub type Bound {
   // Row `set`, column `first`: the least travel from that waypoint through the rest of the set to
   // the finish.
   tours: List<Int>,
+}
+
+// It's `at_start`, less the part of each pickup that the moves collect.
+pub spec fn Bound.is_todo_after(self, todo: Todo, moves: [Move]) -> Bool {
+  last = moves.last() else return todo == @at_start
+  earlier = moves[..moves.size - 1]
+  :collect(id) = last else return @is_todo_after(todo, earlier)
+  part = @parts.get(id) else return false
+  any before: Todo {
+    @is_todo_after(before, earlier)
+      and todo.waypoints == before.waypoints & ~part.waypoints
+      and todo.collecting == before.collecting - part.collecting
+      and todo.legs == before.legs - part.legs
+  }
+}
+
+// Wherever she can get to, it never says that more time is left than really is. This is only
+// tested, and the search's claims take it as a condition.
+pub spec fn Bound.is_never_too_high(self, world: World) -> Bool {
+  opaque
+
+  every done: Opening, todo: Todo, aim: Aim {
+    moves = done.moves
+    (room, checkpoint) = (room_after(world, moves), checkpoint_after(world, moves))
+    if is_playable(world, moves) and @is_todo_after(todo, moves) and can_meet(world, moves, aim) {
+      if @time_left(todo, room, checkpoint) returns estimate {
+        estimate is some(left) and time_taken(world, moves) + left <= aim.deadline
+      }
+    }
+  }
 }
 
 // Returns none if it's plain that no route exists.

@@ -110,3 +110,19 @@ pub proof fn as_good_meets_as_much(world: World, mine: [Move], other: [Move], ai
     as_good_meets_as_much(world, mine + [move], other + [move], aim.after_a_move())
   }
 }
+
+pub proof fn as_good_meets_every_aim(world: World, mine: [Move], other: [Move]) {
+  claim if is_as_good(world, mine, other) {
+    every aim: Aim {
+      not can_meet(world, other, aim) or can_meet(world, mine, aim)
+    }
+  }
+
+  if is_as_good(world, mine, other) {
+    prove every aim: Aim {
+      if can_meet(world, other, aim) { can_meet(world, mine, aim) }
+    } by {
+      as_good_meets_as_much(world, mine, other, aim)
+    }
+  }
+}

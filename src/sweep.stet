@@ -12,10 +12,13 @@ import ./bound { Bound, Todo }
 import ./budget { Budget }
 import ./inventory { Inventory }
 import ./legality { checkpoint_after, held, is_complete, is_legal, may_follow, room_after }
-import ./optimality { Opening, flags_after, is_as_good, is_playable, time_taken }
+import ./optimality {
+  Aim, Opening, a_route_meets_its_time, as_good_meets_every_aim, can_meet, flags_after, is_as_good,
+  is_playable, time_taken,
+}
 import ./reach { Reach }
 import ./route { TooLong, max_time }
-import ./world { Move, PickupId, RoomId, Terms, World }
+import ./world { Move, PassageId, PickupId, RoomId, Terms, World }
 
 const no_limit = Int.max_value()
 
@@ -44,6 +47,15 @@ pub data Record { moves: List<Move>, time: Int }
 pub spec fn is_true_record(world: World, record: Record?) -> Bool {
   best = record else return true
   is_legal(world, best.moves) and best.time == time_taken(world, best.moves)
+}
+
+// No legal route is faster than the record. With no record, there's no route that can be counted.
+pub spec fn is_unbeaten(world: World, record: Record?) -> Bool {
+  every rival: List<Move> {
+    if is_legal(world, rival) and time_taken(world, rival) <= max_time {
+      record is some(best) and best.time <= time_taken(world, rival)
+    }
+  }
 }
 
 type Sweep {
@@ -78,6 +90,7 @@ pub fn sweep(
   proved require atlas.is_of(world), is_true_record(world, record)
   claim is_true_record(world, record)
   claim if succeeds { Budget.spend never failed }
+  claim if succeeds and result and bound.is_never_too_high(world) { is_unbeaten(world, record) }
 
   var pass = Sweep {
     world,
@@ -90,20 +103,33 @@ pub fn sweep(
 
   pass.explore(BitSet.new(), [first_state(world, bound)], edit record, edit budget)
   while not pass.next_layer.is_empty() {
-    invariant pass.is_idle() and is_true_record(world, record)
+    invariant pass.is_idle() and pass.is_against(record)
+    invariant every aim: Aim {
+      not can_meet(world, [], aim) or pass.has_dealt_with(aim.deadline)
+    }
 
-    for (collected, starts) in pass.take_layer() {
-      invariant pass.is_idle() and is_true_record(world, record)
+    layer = pass.take_layer()
+    for at, (collected, starts) in layer {
+      invariant pass.is_idle() and pass.is_against(record)
+      invariant every aim: Aim {
+        not can_meet(world, [], aim)
+          or pass.has_dealt_with(aim.deadline)
+          or can_any_end_by(world, layer[at..], aim.deadline)
+      }
 
       pass.explore(collected, starts, edit record, edit budget)
     }
+  }
+
+  proof if not pass.has_dropped and bound.is_never_too_high(world) {
+    no_route_is_faster(pass, record)
   }
 
   not pass.has_dropped
 }
 
 fn first_state(world: World, bound: Bound) -> State {
-  claim result.moves().is_empty() and result.is_after(world, [])
+  claim result.moves().is_empty() and result.is_after(world, []) and result.todo == bound.at_start
 
   State {
     room: world.start,
@@ -118,17 +144,29 @@ fn first_state(world: World, bound: Bound) -> State {
 // Returns the next layer's states, grouped by their pickups.
 fn Sweep.take_layer(edit self) -> List<(BitSet, List<State>)> {
   proved require @has_real_layer()
-  claim @next_layer.is_empty()
+  claim @next_layer.is_empty() and @cutoff == no_limit
   claim every (collected, starts) in result {
-    every state in starts { state.is_real(@world, collected) }
+    every state in starts { state.is_real(@world, @bound, collected) }
+  }
+
+  claim every aim: Aim {
+    if (old self).has_dealt_with(aim.deadline) {
+      @has_dealt_with(aim.deadline) or can_any_end_by(@world, result, aim.deadline)
+    }
   }
 
   @trim_layer()
   @cutoff = no_limit
   var groups = Map<List<u64>, List<State>>()
-  for entry in replace(edit @next_layer, []) {
+  spec entries = @next_layer
+  for at, entry in replace(edit @next_layer, []) {
+    invariant every done in entries[..at] {
+      groups.get(done.collected.key()) is some(states)
+        and any state in states { identical(state, done.state) }
+    }
+
     invariant every words, states in groups {
-      every state in states { state.is_real(@world, BitSet.of_words(words)) }
+      every state in states { state.is_real(@world, @bound, BitSet.of_words(words)) }
     }
 
     groups.get_or_insert(entry.collected.key(), []).push(entry.state)
@@ -140,6 +178,7 @@ fn Sweep.take_layer(edit self) -> List<(BitSet, List<State>)> {
 fn Sweep.trim_layer(edit self) {
   proved require @has_real_layer()
   claim @has_real_layer()
+  claim @has_dropped or identical(self, old self)
 
   if @next_layer.size <= @width { return }
   @next_layer.sort_by_int(entry => entry.best_case)
@@ -156,25 +195,39 @@ fn Sweep.explore(
   edit record: Record?,
   edit budget: Budget,
 ) {
-  proved require @is_idle(), is_true_record(@world, record)
-  proved require every state in starts { state.is_real(@world, collected) }
+  proved require @is_idle(), @is_against(record)
+  proved require every state in starts { state.is_real(@world, @bound, collected) }
   claim is_true_record(@world, record)
-  claim if succeeds { @is_idle() }
+  claim if succeeds { @is_idle() and @is_against(record) }
+  claim every aim: Aim {
+    if succeeds and (old self).is_owed(starts, aim) { @has_dealt_with(aim.deadline) }
+  }
+
   claim if succeeds { Budget.spend never failed }
 
   budget.spend(starts.size)
   @collected = collected
   @has_objectives = has_every_objective(@world, collected)
-  for state in starts {
+  for at, state in starts {
     invariant @is_in_order() and every states in @settled.items { states.is_empty() }
+    invariant every queued in starts[..at] {
+      any other in @queue.items() { identical(other, queued) }
+    }
 
     @queue.push(state, is_earlier)
   }
 
   while @queue.pop(is_earlier) is some(state) {
-    invariant @is_in_order() and is_true_record(@world, record)
+    invariant @is_in_order() and @is_against(record) and @has_left_no_state_untried()
+    invariant every aim: Aim { not (old self).is_owed(starts, aim) or @covers(aim) }
 
     @visit(state, edit record, edit budget)
+  }
+
+  prove every aim: Aim {
+    if @covers(aim) { @has_dealt_with(aim.deadline) }
+  } by {
+    nothing_is_left(self, aim)
   }
 
   for at, room in @visited {
@@ -193,14 +246,22 @@ fn Sweep.explore(
 fn Sweep.visit(edit self, state: State, edit record: Record?, edit budget: Budget) {
   proved require @has_settled_by(state.time),
     every other in @queue.items() { state.time <= other.time }
-  proved require @is_in_order(), state.is_real(@world, @collected), is_true_record(@world, record)
+  proved require @is_in_order(), state.is_real(@world, @bound, @collected), @is_against(record)
   claim is_true_record(@world, record)
-  claim if succeeds { @is_in_order() }
+  claim if succeeds { @is_in_order() and @is_against(record) }
+  claim if succeeds {
+    @covers_as_much_as(old self) and @covers_all_from(state.moves())
+  }
+
+  claim every aim: Aim {
+    if succeeds and @has_settled(aim) { (old self).has_settled(aim) or @covers(aim.after_a_move()) }
+  }
+
   claim if succeeds { Budget.spend never failed }
 
   if state.time >= @time_to_beat or @is_outdone(state, edit budget) { return }
   if @has_objectives and (@world.finish is none or @world.finish == state.room) {
-    proof ends_a_route(@world, @collected, state)
+    proof ends_a_route(@world, @bound, @collected, state)
     record = Record { moves: moves_of(state.trail), time: state.time }
     @time_to_beat = state.time
   } else if @settled[state.room].size == @width {
@@ -209,43 +270,70 @@ fn Sweep.visit(edit self, state: State, edit record: Record?, edit budget: Budge
     if @settled[state.room].is_empty() { @visited.push(state.room) }
     @settled[state.room].push(state)
     @try_every_move(state, edit budget)
+    proof ends_a_route(@world, @bound, @collected, state)
+    proof one_move_leads_on(self, state.moves())
   }
 }
 
 fn Sweep.try_every_move(edit self, state: State, edit budget: Budget) {
-  proved require @is_in_order(), state.is_real(@world, @collected), @has_settled_by(state.time)
-  claim if succeeds { @is_in_order() }
+  proved require @is_in_order(),
+    state.is_real(@world, @bound, @collected),
+    @has_settled_by(state.time),
+    @covers_all_from(state.moves())
+  claim if succeeds { @is_in_order() and @covers_as_much_as(old self) }
+  claim if succeeds {
+    every move: Move { @has_tried(state.moves(), move) }
+  }
+
   claim if succeeds { Budget.spend never failed }
 
   (world, atlas) = (@world, @atlas)
   budget.spend(atlas.exits[state.room].size + atlas.stops[state.room].size + 1)
 
-  for exit in atlas.exits[state.room] {
-    invariant @is_in_order()
+  spec done = state.moves()
+  for at, exit in atlas.exits[state.room] {
+    invariant @is_in_order() and @covers_as_much_as(old self)
+    invariant every tried in atlas.exits[state.room][..at] {
+      @has_tried(done, :walk(tried.passage))
+    }
 
     next = state.after_exit(world, exit) else continue
     @enqueue(next, :walk(exit.passage), edit budget)
   }
 
+  prove every id: PassageId { @has_tried(done, :walk(id)) }
   if state.checkpoint is some(room) and room != state.room {
     time = state.time_after(world.terms(:return_to(room)).time)
     @enqueue(State { ..state, room, time }, :return_to(room), edit budget)
+  } else {
+    proof as_good_meets_every_aim(world, done, done + [:return_to(state.room)])
   }
 
-  for stop in atlas.stops[state.room] {
-    invariant @is_in_order()
+  prove every id: RoomId { @has_tried(done, :return_to(id)) }
+  prove every id: PassageId { @has_tried(done, :walk(id)) }
+  spec before_stops = self
+  for at, stop in atlas.stops[state.room] {
+    invariant @is_in_order() and @covers_as_much_as(before_stops)
+    invariant every tried in atlas.stops[state.room][..at] {
+      @has_tried(done, :collect(tried.pickup))
+    }
 
     if @collected.has(Int(stop.pickup)) { continue }
+    proof as_good_meets_every_aim(world, done, done + [:collect(stop.pickup)])
     next = state.after_stop(world, stop) else continue
     @add_to_next_layer(next, stop.pickup, edit budget)
   }
+
+  prove every id: PickupId { @has_tried(done, :collect(id)) }
 }
 
 fn Sweep.enqueue(edit self, take state: State, move: Move, edit budget: Budget) {
   spec done = (old state).moves() + [move]
   proved require @has_settled_by(state.time)
   proved require @is_in_order(), state.is_after(@world, done), collects(@world, done, @collected)
+  proved require @bound.is_todo_after(state.todo, done)
   claim if succeeds { @is_in_order() }
+  claim if succeeds { @covers_as_much_as(old self) and @covers_all_from(done) }
 
   if @is_outdone(state, edit budget) or @best_case(state) is none { return }
   state.extend_trail(move)
@@ -254,8 +342,12 @@ fn Sweep.enqueue(edit self, take state: State, move: Move, edit budget: Budget) 
 
 fn Sweep.add_to_next_layer(edit self, take state: State, pickup: PickupId, edit budget: Budget) {
   proved require @has_real_layer(), collects(@world, state.moves(), @collected)
-  proved require state.is_after(@world, state.moves() + [:collect(pickup)])
+  spec done = (old state).moves() + [:collect(pickup)]
+  proved require @atlas.is_of(@world),
+    state.is_after(@world, done),
+    @bound.is_todo_after(state.todo, state.moves())
   claim if succeeds { @has_real_layer() }
+  claim if succeeds { @covers_as_much_as(old self) and @covers_all_from(done) }
 
   state.todo = @bound.after_collecting(state.todo, pickup)
   best_case = @best_case(state) else return
@@ -275,12 +367,31 @@ fn Sweep.add_to_next_layer(edit self, take state: State, pickup: PickupId, edit 
 // Returns the soonest that a run through this state could end, or none if that's too late to
 // matter.
 fn Sweep.best_case(self, state: State) -> Int? {
+  claim every done: Opening {
+    if result is none
+        and @has_real_layer()
+        and state.is_after(@world, done.moves)
+        and @bound.is_todo_after(state.todo, done.moves) {
+      @covers_all_from(done.moves)
+    }
+  }
+
   time = state.time + (try @bound.time_left(state.todo, state.room, state.checkpoint))
   if time < min(@time_to_beat, @cutoff) { time } else { none }
 }
 
 // An objective or the finish is out of reach from here, even if she never spent anything again.
 fn Sweep.is_stranded(self, collected: BitSet, state: State, edit budget: Budget) -> Bool {
+  proved require @atlas.is_of(@world)
+  claim every done: Opening, aim: Aim {
+    if succeeds
+        and result
+        and state.is_after(@world, done.moves)
+        and collects(@world, done.moves, collected) {
+      not can_meet(@world, done.moves, aim)
+    }
+  }
+
   budget.spend(@world.size())
   rooms = [state.room, state.checkpoint else state.room]
   not Reach.from(@world, @atlas, rooms, state.inventory.value, collected).has_everything(@world)
@@ -295,7 +406,13 @@ fn Sweep.is_outdone(self, state: State, edit budget: Budget) -> Bool {
         and result
         and state.is_after(@world, done.moves)
         and collects(@world, done.moves, @collected) {
-      any other in @settled[state.room] { is_as_good(@world, other.moves(), done.moves) }
+      @covers_all_from(done.moves)
+    }
+  } by {
+    if succeeds
+        and state.is_after(@world, done.moves)
+        and collects(@world, done.moves, @collected) {
+      outdone_is_covered(self, state, done.moves, @settled[state.room])
     }
   }
 
@@ -311,7 +428,7 @@ fn State.after_exit(self, world: World, exit: Exit) -> State? {
   proved require @is_after(world, @moves()), exit.is_from(world, Int(@room))
   claim if succeeds { (result is not none) == may_follow(world, @moves(), move) }
   claim if succeeds and result is some(next) {
-    next.moves() == @moves() and next.is_after(world, @moves() + [move])
+    next.moves() == @moves() and next.todo == @todo and next.is_after(world, @moves() + [move])
   }
 
   State {
@@ -328,8 +445,12 @@ fn State.after_exit(self, world: World, exit: Exit) -> State? {
 fn State.after_stop(self, world: World, stop: Stop) -> State? {
   spec move = Move.collect(stop.pickup)
   proved require @is_after(world, @moves()), stop.is_in(world, Int(@room)), not @moves().has(move)
+  claim if succeeds and result is none and may_follow(world, @moves(), move) {
+    is_as_good(world, @moves(), @moves() + [move])
+  }
+
   claim if succeeds and result is some(next) {
-    next.moves() == @moves() and next.is_after(world, @moves() + [move])
+    next.moves() == @moves() and next.todo == @todo and next.is_after(world, @moves() + [move])
   }
 
   pickup = world.pickups[stop.pickup]

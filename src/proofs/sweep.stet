@@ -24,14 +24,17 @@ spec fn collects(world: World, done: [Move], collected: BitSet) -> Bool {
 }
 
 // The state and the pickups are the ones that its own trail leads to.
-spec fn State.is_real(self, world: World, collected: BitSet) -> Bool {
+spec fn State.is_real(self, world: World, bound: Bound, collected: BitSet) -> Bool {
   opaque
 
-  @is_after(world, @moves()) and collects(world, @moves(), collected)
+  @is_after(world, @moves())
+    and collects(world, @moves(), collected)
+    and bound.is_todo_after(@todo, @moves())
 }
 
 spec fn Sweep.has_real_layer(self) -> Bool {
-  every entry in @next_layer { entry.state.is_real(@world, entry.collected) }
+  (@cutoff == no_limit or @has_dropped)
+    and every entry in @next_layer { entry.state.is_real(@world, @bound, entry.collected) }
 }
 
 // No state that's settled is later than this.
@@ -44,7 +47,9 @@ spec fn Sweep.has_settled_by(self, time: Int) -> Bool {
 spec fn Sweep.has_real_rooms(self) -> Bool {
   every room, states in @settled.items {
     every state in states {
-      state.is_real(@world, @collected) and Int(state.room) == room and @visited.has(state.room)
+      state.is_real(@world, @bound, @collected)
+        and Int(state.room) == room
+        and @visited.has(state.room)
     }
   }
 }
@@ -58,7 +63,7 @@ spec fn Sweep.is_in_order(self) -> Bool {
     and @has_objectives == has_every_objective(@world, @collected)
     and is_heap(@queue.items(), is_earlier)
     and every state in @queue.items() {
-      state.is_real(@world, @collected) and @has_settled_by(state.time)
+      state.is_real(@world, @bound, @collected) and @has_settled_by(state.time)
     }
 }
 
@@ -70,10 +75,116 @@ spec fn Sweep.is_idle(self) -> Bool {
     and every states in @settled.items { states.is_empty() }
 }
 
-proof fn ends_a_route(world: World, collected: BitSet, state: State) {
-  require state.is_real(world, collected)
+proof fn ends_a_route(world: World, bound: Bound, collected: BitSet, state: State) {
+  require state.is_real(world, bound, collected)
   claim is_complete(world, state.moves())
     == (has_every_objective(world, collected)
       and (world.finish is none or world.finish == state.room))
   claim is_legal(world, state.moves()) == is_complete(world, state.moves())
+}
+
+spec fn State.can_end_by(self, world: World, deadline: Int) -> Bool {
+  any aim: Aim { aim.deadline == deadline and can_meet(world, @moves(), aim) }
+}
+
+// This layer needn't look any further for a run that ends by the deadline.
+spec fn Sweep.has_dealt_with(self, deadline: Int) -> Bool {
+  @has_dropped
+    or not @bound.is_never_too_high(@world)
+    or @time_to_beat <= deadline
+    or any entry in @next_layer { entry.state.can_end_by(@world, deadline) }
+}
+
+spec fn Sweep.has_settled(self, aim: Aim) -> Bool {
+  any states in @settled.items {
+    any state in states { can_meet(@world, state.moves(), aim) }
+  }
+}
+
+// The aim is dealt with, or a state that's queued or settled can meet it.
+spec fn Sweep.covers(self, aim: Aim) -> Bool {
+  opaque
+
+  @has_dealt_with(aim.deadline)
+    or @has_settled(aim)
+    or any state in @queue.items() { can_meet(@world, state.moves(), aim) }
+}
+
+// Nothing is lost by forgetting these moves.
+spec fn Sweep.covers_all_from(self, done: [Move]) -> Bool {
+  every aim: Aim { not can_meet(@world, done, aim) or @covers(aim) }
+}
+
+spec fn Sweep.covers_as_much_as(self, before: Sweep) -> Bool {
+  every aim: Aim { not before.covers(aim) or @covers(aim) }
+}
+
+spec fn Sweep.has_tried(self, done: [Move], move: Move) -> Bool {
+  not may_follow(@world, done, move) or @covers_all_from(done + [move])
+}
+
+// Whatever a settled state can meet is also covered from a move further on.
+spec fn Sweep.has_left_no_state_untried(self) -> Bool {
+  every aim: Aim { not @has_settled(aim) or @covers(aim.after_a_move()) }
+}
+
+// With an empty queue, a settled state can only lead to another so many times.
+proof fn nothing_is_left(pass: Sweep, aim: Aim) {
+  require pass.queue.is_empty(), pass.has_left_no_state_untried(), pass.covers(aim)
+  decreases aim.moves_left + 1
+  claim pass.has_dealt_with(aim.deadline)
+
+  if pass.has_settled(aim) { nothing_is_left(pass, aim.after_a_move()) }
+}
+
+spec fn Sweep.is_against(self, record: Record?) -> Bool {
+  is_true_record(@world, record) and @time_to_beat == (record?.time else no_limit)
+}
+
+spec fn can_any_end_by(world: World, groups: [(BitSet, List<State>)], deadline: Int) -> Bool {
+  any (_, states) in groups {
+    any state in states { state.can_end_by(world, deadline) }
+  }
+}
+
+spec fn Sweep.is_owed(self, starts: [State], aim: Aim) -> Bool {
+  @has_dealt_with(aim.deadline) or any state in starts { can_meet(@world, state.moves(), aim) }
+}
+
+proof fn outdone_is_covered(pass: Sweep, state: State, done: [Move], earlier: [State]) {
+  require pass.has_real_rooms(), pass.has_settled_by(state.time)
+  require pass.settled.get(state.room) is some(states) and identical(states[..], earlier)
+  require state.is_after(pass.world, done), collects(pass.world, done, pass.collected)
+  claim every other in earlier {
+    if other.checkpoint == state.checkpoint and every item, count in other.inventory.counts {
+      state.inventory.counts.get(item) is some(less) and less <= count
+    } {
+      pass.covers_all_from(done)
+    }
+  } by {
+    prove is_as_good(pass.world, other.moves(), done)
+    as_good_meets_every_aim(pass.world, other.moves(), done)
+  }
+}
+
+proof fn one_move_leads_on(pass: Sweep, done: [Move]) {
+  require not is_complete(pass.world, done), every move: Move { pass.has_tried(done, move) }
+  claim every aim: Aim {
+    not can_meet(pass.world, done, aim) or pass.covers(aim.after_a_move())
+  }
+}
+
+proof fn no_route_is_faster(pass: Sweep, record: Record?) {
+  require pass.is_against(record)
+  require every aim: Aim {
+    not can_meet(pass.world, [], aim) or pass.time_to_beat <= aim.deadline
+  }
+
+  claim is_unbeaten(pass.world, record)
+
+  prove every rival: List<Move> {
+    if is_legal(pass.world, rival) { pass.time_to_beat <= time_taken(pass.world, rival) }
+  } by {
+    a_route_meets_its_time(pass.world, rival, 0)
+  }
 }
