@@ -67,6 +67,10 @@ pub fn Bound.new(
   edit budget: Budget,
   waypoint_limit: Size = max_waypoints,
 ) -> Bound? {
+  claim if succeeds and result is none and atlas.is_of(world) {
+    every aim: Aim { not can_meet(world, [], aim) }
+  }
+
   reach = Reach.new(world, atlas)
   if not reach.has_everything(world) { return none }
   goals = find_goals(world, atlas, edit budget)

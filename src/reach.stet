@@ -17,6 +17,13 @@ pub type Reach {
 
 // With `without`, it's what she could get to before she collects that pickup.
 pub fn Reach.new(world: World, atlas: Atlas, without: PickupId? = none) -> Reach {
+  claim every aim: Aim {
+    if atlas.is_of(world) and without is none and can_meet(world, [], aim) {
+      result.has_every_goal(world)
+    }
+  }
+
+  prove Opening { moves: [] }.moves.is_empty()
   Reach.from(world, atlas, [world.start], Inventory.at_start(world), BitSet.new(), without)
 }
 

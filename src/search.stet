@@ -4,13 +4,21 @@ import ./atlas { Atlas }
 import ./bound { Bound }
 import ./budget { Budget, OutOfBudget }
 import ./legality { is_legal }
-import ./route { Route, is_timed_right, replay }
-import ./sweep { Record, is_true_record, sweep }
+import ./optimality { a_route_meets_its_time, time_taken }
+import ./route { Route, is_timed_right, max_time, replay }
+import ./sweep { Record, is_true_record, is_unbeaten, sweep }
 import ./world { Move, World }
 
 // If the search finished, the route is the fastest, or there's none at all. If it didn't, the route
 // is just the best that was found.
 pub type Outcome { pub readonly route: Route?, pub readonly is_finished: Bool }
+
+// The condition that's only tested: the lower bound that the search worked out is never too high.
+spec fn had_a_safe_bound(world: World) -> Bool {
+  every Bound.new returned made {
+    if made is some(bound) { bound.is_never_too_high(world) }
+  }
+}
 
 // If the `known` moves are a route, the search starts with that as the one to beat.
 pub fn search(world: World, edit budget: Budget, known: [Move] = []) -> Outcome {
@@ -20,6 +28,15 @@ pub fn search(world: World, edit budget: Budget, known: [Move] = []) -> Outcome 
 
   claim if succeeds and result.is_finished {
     Budget.spend never failed and (last sweep returned true or Bound.new returned none)
+  }
+
+  // If it finished, no legal route is faster than its own, and it only has none if there are none.
+  claim if succeeds and result.is_finished and had_a_safe_bound(world) {
+    every rival: List<Move> {
+      if is_legal(world, rival) and time_taken(world, rival) <= max_time {
+        result.route is some(route) and route.expected_time() <= time_taken(world, rival)
+      }
+    }
   }
 
   var record =
@@ -38,8 +55,17 @@ fn sweep_until_done(world: World, edit record: Record?, edit budget: Budget) {
     Budget.spend never failed and (last sweep returned true or Bound.new returned none)
   }
 
+  claim if succeeds and had_a_safe_bound(world) { is_unbeaten(world, record) }
+
   atlas = Atlas.new(world)
-  bound = Bound.new(world, atlas, edit budget) else return
+  bound = Bound.new(world, atlas, edit budget) else {
+    prove every rival: List<Move> { not is_legal(world, rival) } by {
+      if is_legal(world, rival) { a_route_meets_its_time(world, rival, 0) }
+    }
+
+    return
+  }
+
   var width = 1
   while not sweep(world, atlas, bound, width, edit record, edit budget) { width *= 4 }
 }
