@@ -1,5 +1,5 @@
 import ./map_file
-import ./model
+import ./model { Sketch }
 import ./search { search }
 
 fn bound_of(world: World, waypoint_limit: Size) -> Bound? {
@@ -72,5 +72,42 @@ test "never says more than is really left, anywhere along a fastest route" {
       checkpoint = world.checkpoint_on_entering(room, checkpoint)
       expect bound.time_left(todo, room, checkpoint) is some(left) and left <= total - step.target
     }
+  }
+}
+
+// This is `is_never_too_high`, the condition that the search's proof rests on.
+fn expect_never_too_high(sketch: Sketch, waypoint_limits: [Size]) {
+  (world, times_left) = (map_file.parse(sketch.text()), sketch.times_left())
+  if times_left.is_empty() { return }
+  for limit in waypoint_limits {
+    var budget = Budget.new(10_000_000)
+    bound = Bound.new(world, Atlas.new(world), edit budget, limit) else panic("there's a route")
+    for position, really_left in times_left {
+      var todo = bound.at_start
+      for id, is_collected in position.collected {
+        if is_collected { todo = bound.after_collecting(todo, PickupId(id)) }
+      }
+
+      checkpoint = position.checkpoint.map(room => RoomId(room))
+      expect bound.time_left(todo, RoomId(position.room), checkpoint) is some(left)
+        and left <= really_left
+    }
+  }
+}
+
+test "never says more than is really left, wherever she can get to" {
+  for seed in 7_000..9_000 {
+    expect_never_too_high(model.random_sketch(seed), [0, 1, 2, 3, max_waypoints])
+  }
+}
+
+test "never says more than is really left, on generated maps" (seed: u32) {
+  expect_never_too_high(model.random_sketch(seed), [0, 2, max_waypoints])
+}
+
+test "never says more than is really left, with more goals than waypoints" {
+  set_time_limit(120s)
+  for seed in 0..16 {
+    expect_never_too_high(model.random_quest(seed), [0, 5, max_waypoints])
   }
 }

@@ -89,6 +89,30 @@ pub fn random_market(seed: Int) -> Sketch {
   }
 }
 
+// Up to 22 objectives, which is more than the bound has waypoints. Each gives a coin, and needs
+// nearly all of the earlier ones' coins, which keeps the orders few enough to try.
+pub fn random_quest(seed: Int) -> Sketch {
+  var rng = random.new(seed)
+  rooms = 3 + rng.below(4)
+  reloads = List.filled_by(rooms, _ => if rng.chance(0.3) { some(rng.below(6)) } else { none })
+  doors = List.filled_by(rooms, from => Door {
+    from,
+    to: (from + 1) % rooms,
+    is_two_way: rng.chance(0.5),
+    cost: priced(rng.below(10), 0),
+  })
+
+  prizes = List.filled_by(7 + seed % 16, at => Prize {
+    room: rng.below(rooms),
+    is_objective: true,
+    gives: coins(1),
+    cost: Cost { ..priced(rng.below(10), 0), needs: coins(max(at - 1, 0)) },
+  })
+
+  finish = if rng.chance(0.5) { some(rng.below(rooms)) } else { none }
+  Sketch { reloads, landed: [], doors, prizes, starts_with: coins(0), finish }
+}
+
 fn coins(count: Int) -> List<Int> { [0, 0, 0, count] }
 
 fn priced(time: Int, toll: Int) -> Cost {
@@ -146,14 +170,23 @@ fn clause(keyword: Str, counts: [Int]) -> Text {
   if parts.is_empty() { "" } else { " {keyword} {parts.join(", ")}" }
 }
 
-data Position { room: Int, checkpoint: Int?, counts: List<Int>, collected: List<Bool> }
+pub data Position { room: Int, checkpoint: Int?, counts: List<Int>, collected: List<Bool> }
+
+pub fn Sketch.fastest_time(self) -> Int? {
+  @earliest_times()
+    .filter_map((position, time) => if @is_done(position) { some(time) } else { none })
+    .min()
+}
+
+fn Sketch.start(self) -> Position {
+  collected = @prizes.map(_ => false)
+  @enter(Position { room: 0, checkpoint: none, counts: @starts_with, collected }, 0)
+}
 
 // Tries every move from every position, until no position can be reached any sooner.
-pub fn Sketch.fastest_time(self) -> Int? {
-  collected = @prizes.map(_ => false)
-  start = @enter(Position { room: 0, checkpoint: none, counts: @starts_with, collected }, 0)
-  var times = Map.of_pairs([(start, 0)]), pending = Deque<Position>()
-  pending.push_back(start)
+fn Sketch.earliest_times(self) -> Map<Position, Int> {
+  var times = Map.of_pairs([(@start(), 0)]), pending = Deque<Position>()
+  pending.push_back(@start())
   while pending.pop_front() is some(here) {
     for (next, cost) in @moves_from(here) {
       time = times[here] + cost
@@ -163,7 +196,32 @@ pub fn Sketch.fastest_time(self) -> Int? {
     }
   }
 
-  times.filter_map((position, time) => if @is_done(position) { some(time) } else { none }).min()
+  times
+}
+
+// Returns the least time that's left from each position that she can get to, and finish from.
+pub fn Sketch.times_left(self) -> Map<Position, Int> {
+  var ways_in = Map<Position, List<(Position, Int)>>()
+  var times = Map<Position, Int>(), pending = Deque<Position>()
+  for here, _ in @earliest_times() {
+    for (next, cost) in @moves_from(here) { ways_in.get_or_insert(next, []).push((here, cost)) }
+    if @is_done(here) {
+      times[here] = 0
+      pending.push_back(here)
+    }
+  }
+
+  while pending.pop_front() is some(here) {
+    ways = ways_in.get(here) else continue
+    for (before, cost) in ways {
+      time = times[here] + cost
+      if times.get(before) is some(known) and known <= time { continue }
+      times[before] = time
+      pending.push_back(before)
+    }
+  }
+
+  times
 }
 
 fn Sketch.is_done(self, position: Position) -> Bool {
