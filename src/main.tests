@@ -1,5 +1,6 @@
 // These tests run the real main on a simulated machine.
 import server/scenarios { CommandResult, run_command, start_command, write_file }
+import ./model { Sketch, timer }
 
 const crater: [u8] = embed "../examples/crater.map"
 
@@ -63,6 +64,54 @@ test "as the budget grows, it finds nothing, then a route, and only then the fas
       ("Best route found before the budget ran out (a larger --budget may beat it)", 0),
       ("Fastest route", 0),
     ]
+  })
+}
+
+// Returns the rows of the table under this heading, with single spaces.
+fn rows_under(heading: Str, output: Str) -> List<Text> {
+  lines = output.lines().map(line => line.words().list().join(" "))
+  top = lines.find_where(line => line.starts_with(heading)) else return []
+  copy lines[top + 1..].split_where(line => line.is_empty())[0]
+}
+
+fn expect_the_models_answer(sketch: Sketch) {
+  run = run_command("-", input: sketch.text())
+  lines = run.stdout.lines()
+  fastest = sketch.fastest_time() else {
+    expect run.exit_code == 1 and lines[0] == "No route exists"
+    for prize in 0..sketch.prizes.size {
+      expect not (lines[1].contains("p{prize}") and sketch.can_collect(prize))
+    }
+
+    return
+  }
+
+  expect run.exit_code == 0 and lines[0] == "Fastest route"
+  times = sketch.follow(rows_under("Target Takes", run.stdout))
+  expect times?.0 == fastest
+  expect lines[1] == "Time: {timer(fastest)} expected, {timer(times?.1 else 0)} with no misses"
+
+  var savings = List<(Int, Text)>()
+  for trick in 0..sketch.landed.size {
+    var practiced = copy sketch
+    practiced.landed[trick] = model.attempts
+    saving = fastest - (practiced.fastest_time() else panic("practice closes no way"))
+    if saving > 0 { savings.push((saving, "t{trick} {timer(saving)}")) }
+  }
+
+  ranked = rows_under("Trick Record", run.stdout).map(row => {
+    cells = row.words().list()
+    "{cells[1]} {cells[4]}"
+  })
+
+  expect ranked == savings.sorted_by(each => -each.0).map(each => each.1)
+}
+
+test "on random maps, she can run the route as it's printed, and the savings are the model's"
+    with scenarios {
+  with_tool(() => {
+    for seed in 10_000..10_600 { expect_the_models_answer(model.random_sketch(seed)) }
+    for seed in 0..4 { expect_the_models_answer(model.random_quest(seed)) }
   })
 }
 

@@ -188,7 +188,7 @@ fn Sketch.earliest_times(self) -> Map<Position, Int> {
   var times = Map.of_pairs([(@start(), 0)]), pending = Deque<Position>()
   pending.push_back(@start())
   while pending.pop_front() is some(here) {
-    for (next, cost) in @moves_from(here) {
+    for (next, cost, _) in @moves_from(here) {
       time = times[here] + cost
       if times.get(next) is some(known) and known <= time { continue }
       times[next] = time
@@ -204,7 +204,7 @@ pub fn Sketch.times_left(self) -> Map<Position, Int> {
   var ways_in = Map<Position, List<(Position, Int)>>()
   var times = Map<Position, Int>(), pending = Deque<Position>()
   for here, _ in @earliest_times() {
-    for (next, cost) in @moves_from(here) { ways_in.get_or_insert(next, []).push((here, cost)) }
+    for (next, cost, _) in @moves_from(here) { ways_in.get_or_insert(next, []).push((here, cost)) }
     if @is_done(here) {
       times[here] = 0
       pending.push_back(here)
@@ -232,16 +232,21 @@ fn Sketch.is_done(self, position: Position) -> Bool {
   @finish is none or @finish == position.room
 }
 
-fn Sketch.moves_from(self, here: Position) -> List<(Position, Int)> {
-  var moves = List<(Position, Int)>()
+type Action = reload | walk(Cost) | collect(Int)
+
+// Returns where each move leads, its time, and what she does.
+fn Sketch.moves_from(self, here: Position) -> List<(Position, Int, Action)> {
+  var moves = List<(Position, Int, Action)>()
   if here.checkpoint is some(room) and @reloads[room] is some(reload) {
-    moves.push((@enter(here, room), reload * 1000))
+    moves.push((@enter(here, room), reload * 1000, :reload))
   }
 
   for door in @doors {
     (paid, time) = @pay(here, door.cost) else continue
-    if door.from == here.room { moves.push((@enter(paid, door.to), time)) }
-    if door.to == here.room and door.is_two_way { moves.push((@enter(paid, door.from), time)) }
+    if door.from == here.room { moves.push((@enter(paid, door.to), time, :walk(door.cost))) }
+    if door.to == here.room and door.is_two_way {
+      moves.push((@enter(paid, door.from), time, :walk(door.cost)))
+    }
   }
 
   for at, prize in @prizes {
@@ -250,7 +255,7 @@ fn Sketch.moves_from(self, here: Position) -> List<(Position, Int)> {
     var next = paid
     next.collected[at] = true
     for item, edit count in next.counts { count = min(count + prize.gives[item], capacities[item]) }
-    moves.push((next, time))
+    moves.push((next, time, :collect(at)))
   }
 
   moves
@@ -272,4 +277,60 @@ fn Sketch.pay(self, here: Position, cost: Cost) -> (Position, Int)? {
   misses = F64(attempts) / F64(@landed[trick]) - 1.0
   retries = (misses * F64(cost.miss * 1000)).round().to_int() else panic("it's a small number")
   (paid, cost.time * 1000 + retries)
+}
+
+// Plays a printed route, as a runner would. Each row has single spaces, and has to be just what
+// some move that's open to her would print. Returns the time that's expected and the time with no
+// misses, or none if she's stuck or isn't done.
+pub fn Sketch.follow(self, rows: [Text]) -> (Int, Int)? {
+  var here = @start(), clock = 0, clean = 0
+  for row in rows {
+    (next, time, action) = try @moves_from(here).first_where(
+      ((next, time, action)) => row
+        == "{timer(clock + time)} {timer(time)} {@words(next, time, action)}"
+    )
+    clock += time
+    clean += @cost_of(action).map(cost => cost.time * 1000) else time
+    here = next
+  }
+
+  if @is_done(here) { (clock, clean) } else { none }
+}
+
+// Returns whether any moves at all lead to her collecting this prize.
+pub fn Sketch.can_collect(self, prize: Int) -> Bool {
+  @earliest_times().any((position, _) => position.collected[prize])
+}
+
+pub fn timer(millis: Int) -> Text {
+  "{millis / 60_000}:{(millis / 1000 % 60).zero_pad(2)}.{(millis % 1000).zero_pad(3)}"
+}
+
+fn Sketch.cost_of(self, action: Action) -> Cost? {
+  match action {
+    :reload => none
+    :walk(cost) => cost
+    :collect(at) => @prizes[at].cost
+  }
+}
+
+// A row's move and its notes.
+fn Sketch.words(self, next: Position, time: Int, action: Action) -> Text {
+  cost = @cost_of(action) else return "RETURN to r{next.room}"
+  var notes = List<Text>(), move = "go to r{next.room}"
+  if cost.trick is some(trick) {
+    percent = (F64(@landed[trick]) / F64(attempts) * 100.0).round()
+    notes.push("t{trick} at {percent}%, retries {timer(time - cost.time * 1000)}")
+  }
+
+  notes += [clause("needs", cost.needs), clause("spends", cost.spends)]
+  if action is :collect(at) {
+    move = if @prizes[at].is_objective { "OBJECTIVE p{at}" } else { "pick up p{at}" }
+    notes.push(clause("gives", @prizes[at].gives))
+  } else if @reloads[next.room] is not none {
+    notes.push("checkpoint")
+  }
+
+  listed = notes.filter(note => not note.is_empty()).map(note => note.trim()).join("; ")
+  "{move} {listed}".trim().replace("1 dash", "dash").replace("1 hook", "hook")
 }
