@@ -67,10 +67,7 @@ pub proof fn a_route_meets_its_time(world: World, moves: [Move], done: Int) {
     moves_left: moves.size - done,
   })
 
-  if done < moves.size {
-    a_route_meets_its_time(world, moves, done + 1)
-    prove moves[..done] + [moves[done]] == moves[..done + 1]
-  }
+  if done < moves.size { a_route_meets_its_time(world, moves, done + 1) }
 }
 
 // She's in the same place no later, with as much of everything, the same objectives, and no other
@@ -89,12 +86,6 @@ pub spec fn is_as_good(world: World, mine: [Move], other: [Move]) -> Bool {
     }
 }
 
-proof fn stays_as_good(world: World, mine: [Move], other: [Move], move: Move) {
-  require is_as_good(world, mine, other), may_follow(world, other, move)
-  claim may_follow(world, mine, move)
-  claim is_as_good(world, mine + [move], other + [move])
-}
-
 // Holding more never closes a way.
 pub proof fn as_good_meets_as_much(world: World, mine: [Move], other: [Move], aim: Aim) {
   require is_as_good(world, mine, other), can_meet(world, other, aim)
@@ -106,7 +97,6 @@ pub proof fn as_good_meets_as_much(world: World, mine: [Move], other: [Move], ai
       may_follow(world, mine, move) and can_meet(world, mine + [move], aim.after_a_move())
     }
   } by {
-    stays_as_good(world, mine, other, move)
     as_good_meets_as_much(world, mine + [move], other + [move], aim.after_a_move())
   }
 }

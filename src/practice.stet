@@ -109,12 +109,13 @@ fn break_even(world: World, trick: TrickId, today: [Move], new: [Move]) -> Int {
   var practiced = copy world
   for percent in rate.landed * 100 / rate.attempts + 1..=100 {
     invariant identical(with_percent(practiced, trick, 0), with_percent(world, trick, 0))
+
+    // No lower percentage above her record has won.
     invariant every lower in 0..percent {
       if is_above(rate, lower) { not wins_at(world, trick, lower, today, new) }
     }
 
     practiced = with_percent(practiced, trick, percent)
-    prove identical(practiced, with_percent(world, trick, percent))
     if time_of(practiced, new) is some(time)
         and time_of(practiced, today) is some(to_beat)
         and time < to_beat {

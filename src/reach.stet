@@ -23,7 +23,6 @@ pub fn Reach.new(world: World, atlas: Atlas, without: PickupId? = none) -> Reach
     }
   }
 
-  prove Opening { moves: [] }.moves.is_empty()
   Reach.from(world, atlas, [world.start], Inventory.at_start(world), BitSet.new(), without)
 }
 
@@ -86,16 +85,10 @@ pub fn Reach.from(
 
   var untried = List<Move>(), blocked = List<Move>(), has_gained = false
   spec had = reach.pickups.items
-  for at, room in rooms {
-    invariant reach.pickups.items == had
-    invariant every entered in rooms[..at] { reach.rooms.get(entered) == true }
-    invariant reach.has_edges_in(world, atlas, untried, blocked)
-
-    reach.enter(atlas, room, edit untried)
-  }
+  for room in rooms { reach.enter(atlas, room, edit untried) }
 
   while untried.pop() is some(move) {
-    invariant every room in rooms { reach.rooms.get(room) == true }
+    // She holds all that the reached pickups give, and each way out is untried or blocked.
     invariant reach.has_gathered(world, had, at_first, inventory)
     invariant reach.has_edges_in(world, atlas, untried, blocked)
     invariant has_gained

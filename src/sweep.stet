@@ -3,7 +3,7 @@
 // A pickup is never given back, so the states fall into layers by how many pickups she has, and
 // each layer only leads to the next. Among the states with one set of pickups, Dijkstra's algorithm
 // finds the quickest ways to the other pickups. If a pass never has to drop a state for lack of
-// room, it has ruled out every faster route.
+// room, it has ruled out every faster route. proofs/sweep.stet says why.
 part proofs/sweep
 
 import bitset { BitSet }
@@ -110,7 +110,6 @@ pub fn sweep(
 
     layer = pass.take_layer()
     for at, (collected, starts) in layer {
-      invariant pass.is_idle() and pass.is_against(record)
       invariant every aim: Aim {
         not can_meet(world, [], aim)
           or pass.has_dealt_with(aim.deadline)
@@ -209,7 +208,6 @@ fn Sweep.explore(
   @collected = collected
   @has_objectives = has_every_objective(@world, collected)
   for at, state in starts {
-    invariant @is_in_order() and every states in @settled.items { states.is_empty() }
     invariant every queued in starts[..at] {
       any other in @queue.items() { identical(other, queued) }
     }
@@ -261,7 +259,6 @@ fn Sweep.visit(edit self, state: State, edit record: Record?, edit budget: Budge
 
   if state.time >= @time_to_beat or @is_outdone(state, edit budget) { return }
   if @has_objectives and (@world.finish is none or @world.finish == state.room) {
-    proof ends_a_route(@world, @bound, @collected, state)
     record = Record { moves: moves_of(state.trail), time: state.time }
     @time_to_beat = state.time
   } else if @settled[state.room].size == @width {
@@ -270,6 +267,8 @@ fn Sweep.visit(edit self, state: State, edit record: Record?, edit budget: Budge
     if @settled[state.room].is_empty() { @visited.push(state.room) }
     @settled[state.room].push(state)
     @try_every_move(state, edit budget)
+
+    // She isn't done here, so any route through this state takes one of those moves.
     proof ends_a_route(@world, @bound, @collected, state)
     proof one_move_leads_on(self, state.moves())
   }

@@ -20,11 +20,6 @@ proof fn gifts_with_one_more(world: World, flags: [Bool], id: Int) {
   }
 }
 
-proof fn more_pickups_give_more(world: World, fewer: [Bool], more: [Bool], item: Int) {
-  require fewer.size == more.size, every id, flag in fewer { not flag or more[id] }
-  claim gifts(world, fewer, item) <= gifts(world, more, item)
-}
-
 spec fn capped(world: World, item: Int, count: Int) -> Int {
   min(count, world.items.get(item)?.capacity else count)
 }
@@ -104,21 +99,14 @@ spec fn is_blocked(world: World, most: Inventory, move: Move) -> Bool {
     and (is_short_of(most, terms.needs) or is_short_of(most, terms.spends))
 }
 
-proof fn a_total_has_each_amount(amounts: [Amount]) {
-  claim every amount in amounts { total(amounts, Int(amount.item)) >= amount.count }
-}
-
 proof fn she_has_enough(world: World, reach: Reach, most: Inventory, done: [Move], move: Move) {
   require reach.includes(world, done), reach.is_supplied(world, done, most)
   require may_follow(world, done, move)
   claim not is_blocked(world, most, move)
 
   prove every item, count in most.counts { count >= held(world, done, item) } by {
-    more_pickups_give_more(world, flags_after(world, done), reach.pickups.items, item)
     she_holds_what_she_can_carry(world, done, item)
   }
-
-  if terms_of(world, move) is some(terms) { a_total_has_each_amount(terms.spends) }
 }
 
 proof fn she_stays_within(world: World, reach: Reach, most: Inventory, done: [Move], move: Move) {
@@ -130,8 +118,6 @@ proof fn she_stays_within(world: World, reach: Reach, most: Inventory, done: [Mo
   if move is :collect(id) {
     prove flags_after(world, done + [move]) == flags.with_item_at(Int(id), true)
     gifts_with_one_more(world, flags, Int(id))
-  } else {
-    prove flags_after(world, done + [move]) == flags
   }
 }
 
@@ -180,7 +166,6 @@ proof fn every_goal_is_reached(
       reach.has_every_goal(world)
     }
   } by {
-    prove flags_after(world, done.moves) == had
     no_route_leaves(world, reach, most, done.moves, aim)
   }
 }

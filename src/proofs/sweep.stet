@@ -1,4 +1,11 @@
 // The terms for the sweep's claims, and the lemmas behind them.
+//
+// Take any aim that a route can meet. While a set of pickups is explored, the aim stays covered: a
+// state that's queued or settled can meet it, or else it's dealt with. It's dealt with if the
+// record meets it, if a state in the next layer can, or if the sweep has admitted to dropping a
+// state. What a settled state can meet is also covered with one move fewer, so once the queue is
+// empty, the aim has to be dealt with. After the last layer, that leaves only the record or the
+// admission.
 part of sweep
 
 spec fn moves_along(trail: Frozen<Trail>?) -> [Move] {
@@ -23,7 +30,7 @@ spec fn collects(world: World, done: [Move], collected: BitSet) -> Bool {
   every id, flag in flags_after(world, done) { flag == collected.has(id) }
 }
 
-// The state and the pickups are the ones that its own trail leads to.
+// The state, its todo and the pickups are the ones that its own trail leads to.
 spec fn State.is_real(self, world: World, bound: Bound, collected: BitSet) -> Bool {
   opaque
 
@@ -32,6 +39,7 @@ spec fn State.is_real(self, world: World, bound: Bound, collected: BitSet) -> Bo
     and bound.is_todo_after(@todo, @moves())
 }
 
+// The next layer's states are real, and it's only cut off once one has been dropped.
 spec fn Sweep.has_real_layer(self) -> Bool {
   (@cutoff == no_limit or @has_dropped)
     and every entry in @next_layer { entry.state.is_real(@world, @bound, entry.collected) }
@@ -137,6 +145,7 @@ proof fn nothing_is_left(pass: Sweep, aim: Aim) {
   if pass.has_settled(aim) { nothing_is_left(pass, aim.after_a_move()) }
 }
 
+// The time to beat is this record's.
 spec fn Sweep.is_against(self, record: Record?) -> Bool {
   is_true_record(@world, record) and @time_to_beat == (record?.time else no_limit)
 }
@@ -147,6 +156,7 @@ spec fn can_any_end_by(world: World, groups: [(BitSet, List<State>)], deadline: 
   }
 }
 
+// Exploring from these states has to leave the aim dealt with.
 spec fn Sweep.is_owed(self, starts: [State], aim: Aim) -> Bool {
   @has_dealt_with(aim.deadline) or any state in starts { can_meet(@world, state.moves(), aim) }
 }
