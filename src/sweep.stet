@@ -109,11 +109,12 @@ pub fn sweep(
     }
 
     layer = pass.take_layer()
-    for at, (collected, starts) in layer {
+    spec groups = layer
+    for at, (collected, starts) in take layer {
       invariant every aim: Aim {
         not can_meet(world, [], aim)
           or pass.has_dealt_with(aim.deadline)
-          or can_any_end_by(world, layer[at..], aim.deadline)
+          or can_any_end_by(world, groups[at..], aim.deadline)
       }
 
       pass.explore(collected, starts, edit record, edit budget)
@@ -189,7 +190,7 @@ fn Sweep.trim_layer(edit self) {
 // Visits the states that she can reach from `starts` with no further pickup, quickest first.
 fn Sweep.explore(
   edit self,
-  collected: BitSet,
+  take collected: BitSet,
   starts: [State],
   edit record: Record?,
   edit budget: Budget,
@@ -206,7 +207,7 @@ fn Sweep.explore(
 
   budget.spend(starts.size)
   @collected = collected
-  @has_objectives = has_every_objective(@world, collected)
+  @has_objectives = has_every_objective(@world, @collected)
   for at, state in starts {
     invariant every queued in starts[..at] {
       any other in @queue.items() { identical(other, queued) }
