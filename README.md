@@ -72,7 +72,7 @@ These can follow the time of a passage, a pickup or an objective, in any order:
 THINGS is a list such as `dash, 2 bomb`. A TIME is `6.5`, `1:05` or `1:02:03.250`, up to 24 hours. At 3/10 you miss 7 times for each 3 landings, so the clip above is expected to take 4 + 7 × 7/3 seconds. A trick that you've never landed is kept off your route, but still ranked.
 
 ## The budget
-`--budget STEPS` limits the search for the route, and the searches for the tricks share as many steps again. The default of 100 million takes several seconds at most, and a few hundred MB. Both grow with the budget.
+`--budget STEPS` limits the search for the route, and the searches for the tricks share as many steps again. The default of 100 million takes several seconds, and a few hundred MB. Both grow with the budget. Each trick also costs a few passes over the map that the budget doesn't count, which only shows on a huge one: 200 tricks on 200,000 rooms took 9 seconds.
 
     tmp/speedroute examples/crater.map --budget 800
 
@@ -95,9 +95,18 @@ If the budget runs out, you get the best route so far, and it isn't called faste
 
 **Proved.**
 - Each target is the sum of the moves so far: the map's times, plus the retries that your record predicts, to the nearest millisecond a move. Landing a trick more often in as many attempts never makes it cost more.
-- The first line says "Fastest" or "No route exists" only if the search reported that it had finished, and was never refused a step by its budget.
-- The tricks are ranked in order of their savings.
+- The first line and the exit code are the ones for what the search found, on the map as it was read and with the budget that you gave. "Fastest route" and "No route exists" are printed only if that search finished, and was never refused a step by its budget.
+- A saving has no "at least" or "about" only if both the search for the route and the search with that trick mastered finished. If any search didn't, the ranking begins with a warning.
+- "Wins from" is the lowest whole percentage above your record at which the other route beats the printed one.
+- Every trick that you sometimes miss is considered, and they're ranked in order of their savings.
 
-**Only tested.**
-- That no route beats one that's called fastest, that "No route exists" is true, and that the savings are right. These are compared with a plain exhaustive search on thousands of small random maps.
-- Counting the search's steps, reading the map, and laying out the report.
+**Proved, given one thing that's only tested.** If the search finishes, no legal route is faster than the one that it found, and it finds none only if none exists (src/search.stet). Routes of over 30 million years aren't counted.
+
+The search skips any position that a lower bound on the time left says is too late, and the proof supposes that this bound is never too high (src/bound.stet and src/goals.stet). Every other reason for skipping a position is proved to be safe or else to keep that pass from counting as finished.
+
+**Only tested.** The first three are compared with a plain exhaustive model, on thousands of small random maps and a few with up to 22 objectives.
+- The lower bound, from every position that you could get to.
+- The size of each saving, and that one with "at least" isn't overstated.
+- The tables as they're printed, which the model plays row by row, and that an objective that's called out of reach is.
+- Reading the map, and counting the search's steps.
+- That you get an answer at all. The proofs don't rule out a map being refused, a search that never finishes, or a crash.
