@@ -95,7 +95,7 @@ If the budget runs out, you get the best route so far, and it isn't called faste
 
 **Proved.**
 - Each target is the sum of the moves so far: the map's times, plus the retries that your record predicts, to the nearest millisecond a move. Landing a trick more often in as many attempts never makes it cost more.
-- The first line and the exit code are the ones for what the search found, on the map as it was read and with the budget that you gave. "Fastest route" and "No route exists" are printed only if that search finished, and was never refused a step by its budget.
+- Unless the map is refused or the output is lost, the first line and the exit code are the ones for what the search found, on the map as it was read and with the budget that you gave. "Fastest route" and "No route exists" are printed only if that search finished, and was never refused a step by its budget.
 - A saving has no "at least" or "about" only if both the search for the route and the search with that trick mastered finished. If any search didn't, the ranking begins with a warning.
 - "Wins from" is the lowest whole percentage above your record at which the other route beats the printed one.
 - Every trick that you sometimes miss is considered, and they're ranked in order of their savings.

@@ -151,6 +151,9 @@ fn advice_row(world: World, rank: Int, advice: Advice, is_fastest: Bool) -> List
   claim if not is_fastest { result[4] == "about {time}" }
   claim if is_fastest and not advice.is_finished { result[4] == "at least {time}" }
   claim if is_fastest and advice.is_finished { result[4] == time }
+  claim if advice.reroute_percent is some(percent) {
+    result[5] == "by another route, which wins from {percent}%"
+  }
 
   trick = world.tricks[advice.trick]
   [
