@@ -192,6 +192,28 @@ test "a saving by another route is hedged until no better route is left" with sc
   })
 }
 
+test "a faster route that a trick's search comes across is the one that's printed" with scenarios {
+  // The search for the route pays the first toll and runs out. The one with the hop mastered keeps
+  // the coin for the second toll, and that's quicker even at 50%.
+  map = """
+    room a, b, c
+    item coin
+    trick hop 1/2
+    start a with coin
+    finish c
+    passage a -> b 1 spends coin
+    passage a -> b 0.5 trick hop miss 2
+    passage b -> c 1 spends coin
+    passage b -> c 30
+    """
+  with_tool(() => {
+    output = run_command("- --budget 20", input: map).stdout
+    expect output.starts_with("Best route found before the budget ran out")
+    expect output.lines()[1] == "Time: 0:03.500 expected, 0:01.500 with no misses"
+    expect rows_under("Trick Record", output) == ["1. hop 50% 0:02.000 about 0:02.000"]
+  })
+}
+
 test "says so when practice wouldn't help" with scenarios {
   with_tool(() => {
     map = "room a, b\ntrick t 1/2\nstart a\nfinish b\npassage a -> b 1\npassage a -> b 2 trick t"
