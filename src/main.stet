@@ -66,6 +66,7 @@ fn describe(world: World, outcome: Outcome, steps: Steps) -> Answer {
     ranking = practice.rank_tricks(world, route, steps)
     advice = report.practice_text(world, ranking, is_fastest: outcome.is_finished)
     result.text == "{report.verdict(outcome)}\n" + report.route_text(world, route) + advice
+      and practice.is_best_found(world, route)
   }
 
   verdict = "{report.verdict(outcome)}\n"

@@ -1,6 +1,8 @@
 // Ranks tricks by the time that she'd gain if she never missed them. Each is planned for afresh,
 // since mastering a trick can make another route the fastest.
 import ./budget { Budget }
+import ./legality { is_legal }
+import ./optimality { time_taken }
 import ./rates { Rate }
 import ./route { Route, replay }
 import ./search { search }
@@ -12,6 +14,15 @@ pub data Advice {
   saving: Int,
   is_finished: Bool,      // whether the search with it mastered finished
   reroute_percent: Int?,  // the success rate from which the route that saves this is the better one
+}
+
+// No search so far, whatever it was for, has returned moves that she could run faster today.
+pub spec fn is_best_found(world: World, route: Route) -> Bool {
+  every search returned outcome {
+    if outcome.route is some(found) and is_legal(world, found.moves()) {
+      route.expected_time() <= time_taken(world, found.moves())
+    }
+  }
 }
 
 // Returns advice on each trick that she sometimes misses, with the largest saving first. The
