@@ -76,7 +76,7 @@ THINGS is a list such as `dash, 2 bomb`. A TIME is `6.5`, `1:05` or `1:02:03.250
 
     tmp/speedroute examples/crater.map --budget 800
 
-If the budget runs out, you get the best route so far, and it isn't called fastest. Savings that aren't certain say "at least" or "about". In trials, a map with 80 rooms and 26 pickups finished in a tenth of a second, and one with 144 rooms and 35 pickups didn't finish. Many optional pickups cost the most.
+If the budget runs out, you get the best route that any of those searches found, and it isn't called fastest. Savings that aren't certain say "at least" or "about". In trials, a map with 80 rooms and 26 pickups finished in a tenth of a second, and one with 144 rooms and 35 pickups didn't finish. Many optional pickups cost the most.
 
 | Exit code | Meaning |
 |-|-|
@@ -96,6 +96,7 @@ If the budget runs out, you get the best route so far, and it isn't called faste
 **Proved.**
 - Each target is the sum of the moves so far: the map's times, plus the retries that your record predicts, to the nearest millisecond a move. Landing a trick more often in as many attempts never makes it cost more.
 - Unless the map is refused or the output is lost, the first line and the exit code are the ones for what the search found, on the map as it was read and with the budget that you gave. "Fastest route" and "No route exists" are printed only if that search finished, and was never refused a step by its budget.
+- The printed route is no slower than any that the searches returned and that you could run today, including the searches for the tricks.
 - A saving has no "at least" or "about" only if both the search for the route and the search with that trick mastered finished. If any search didn't, the ranking begins with a warning.
 - "Wins from" is the lowest whole percentage above your record at which the other route beats the printed one.
 - Every trick that you sometimes miss is considered, and they're ranked in order of their savings.

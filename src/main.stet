@@ -7,7 +7,7 @@ import io
 import system
 import ./budget { Budget }
 import ./map_file { BadMap }
-import ./practice
+import ./practice { Plan }
 import ./report
 import ./route { TooLong }
 import ./search { Outcome, search }
@@ -61,21 +61,23 @@ fn plan(world: World, steps: Steps) -> Outcome {
 fn describe(world: World, outcome: Outcome, steps: Steps) -> Answer {
   claim if succeeds { tells(result.text, result.ending.exit_code, outcome) }
 
-  // The route that's printed is the search's, and the advice is hedged unless that's the fastest.
-  claim if succeeds and outcome.route is some(route) {
-    ranking = practice.rank_tricks(world, route, steps)
+  // The route that's printed is the search's, or a faster one that was found for a trick. The
+  // advice is hedged unless the search finished.
+  claim if succeeds and outcome.route is some(found) {
+    Plan { route, ranking } = practice.rank_tricks(world, found, steps)
     advice = report.practice_text(world, ranking, is_fastest: outcome.is_finished)
     result.text == "{report.verdict(outcome)}\n" + report.route_text(world, route) + advice
+      and (route == found or practice.improves_on(world, route, found))
       and practice.is_best_found(world, route)
   }
 
   verdict = "{report.verdict(outcome)}\n"
-  route = outcome.route else {
+  found = outcome.route else {
     if not outcome.is_finished { return Answer { text: verdict, ending: :out_of_budget } }
     return Answer { text: verdict + report.obstacles_text(world), ending: :no_route }
   }
 
-  ranking = practice.rank_tricks(world, route, steps)
+  Plan { route, ranking } = practice.rank_tricks(world, found, steps)
   advice = report.practice_text(world, ranking, is_fastest: outcome.is_finished)
   Answer { text: verdict + report.route_text(world, route) + advice, ending: :route_printed }
 }

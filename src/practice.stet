@@ -4,7 +4,7 @@ import ./budget { Budget }
 import ./legality { is_legal }
 import ./optimality { time_taken }
 import ./rates { Rate }
-import ./route { Route, replay }
+import ./route { Route, is_timed_right, replay }
 import ./search { search }
 import ./world { Move, Trick, TrickId, World }
 
@@ -16,6 +16,13 @@ pub data Advice {
   reroute_percent: Int?,  // the success rate from which the route that saves this is the better one
 }
 
+// The route to run today, and advice that's measured from it, with the largest saving first.
+pub data Plan { route: Route, ranking: List<Advice> }
+
+// The best moves that a search found with one trick mastered, and their time then. Most tricks
+// don't change the route, so their trials share its moves.
+data Trial { trick: TrickId, moves: Frozen<List<Move>>, time: Int, is_finished: Bool }
+
 // No search so far, whatever it was for, has returned moves that she could run faster today.
 pub spec fn is_best_found(world: World, route: Route) -> Bool {
   every search returned outcome {
@@ -25,26 +32,39 @@ pub spec fn is_best_found(world: World, route: Route) -> Bool {
   }
 }
 
-// Returns advice on each trick that she sometimes misses, with the largest saving first. The
-// searches share the budget, and what one doesn't use goes to the later ones.
-pub fn rank_tricks(world: World, route: Route, steps: Size) -> List<Advice> {
+// Ranks each trick that she sometimes misses. The searches share the budget, and what one doesn't
+// use goes to the later ones. If `route` isn't the fastest, one of them may come across a route
+// that's quicker even without practice, and then that's the one to run.
+pub fn rank_tricks(world: World, route: Route, steps: Size) -> Plan {
+  claim if succeeds { is_best_found(world, result.route) }
   claim if succeeds {
-    every at in 1..result.size { result[at - 1].saving >= result[at].saving }
+    result.route == route or improves_on(world, result.route, route)
+  }
+
+  claim if succeeds {
+    every at in 1..result.ranking.size {
+      result.ranking[at - 1].saving >= result.ranking[at].saving
+    }
   }
 
   // No trick is left out, and no advice is altered on its way to the report.
   claim if succeeds {
     every id, trick in world.tricks {
       if trick.rate.landed < trick.rate.attempts {
-        any advice in result { Int(advice.trick) == id }
+        any advice in result.ranking { Int(advice.trick) == id }
       }
     }
   }
 
   claim if succeeds {
-    every advice in result {
-      any advise returned given { given == advice }
+    every advice in result.ranking {
+      any advise(_, today) returned given { given == advice and today == result.route }
     }
+  }
+
+  claim before advise(advised, _, trial) {
+    advised == world
+      and any try_mastering(searched) returned tried { searched == world and tried == trial }
   }
 
   var tricks = List<TrickId>()
@@ -58,54 +78,92 @@ pub fn rank_tricks(world: World, route: Route, steps: Size) -> List<Advice> {
     if trick.rate.landed < trick.rate.attempts { tricks.push(id) }
   }
 
-  var ranking = List<Advice>(), steps_left = steps
+  var today = route, known = Frozen.of(route.moves())
+  var trials = List<Trial>(), steps_left = steps
   for at, trick in tricks {
-    invariant ranking.size == at and every i in 0..at { ranking[i].trick == tricks[i] }
+    invariant trials.size == at and every i in 0..at { trials[i].trick == tricks[i] }
+    invariant is_best_found(world, today)
+    invariant today == route or improves_on(world, today, route)
 
     share = steps_left / (tricks.size - at)
     var budget = Budget.new(share)
-    ranking.push(advise(world, route, trick, edit budget))
+    trial = try_mastering(world, trick, known, edit budget)
     steps_left -= share - budget.steps_left
+    if replay(world, trial.moves.value) is some(found)
+        and found.expected_time() < today.expected_time() {
+      today = found
+      known = trial.moves
+    }
+
+    trials.push(trial)
+  }
+
+  var ranking = List<Advice>()
+  for at, trial in trials {
+    invariant ranking.size == at and every i in 0..at { ranking[i].trick == tricks[i] }
+
+    ranking.push(advise(world, today, trial))
   }
 
   ranking.sort_by(advice => -advice.saving)
-  ranking
+  Plan { route: today, ranking }
 }
 
-fn advise(world: World, route: Route, trick: TrickId, edit budget: Budget) -> Advice {
+pub spec fn improves_on(world: World, new: Route, before: Route) -> Bool {
+  new.expected_time() < before.expected_time()
+    and is_legal(world, new.moves())
+    and every step in new.steps { is_timed_right(world, step) }
+}
+
+fn try_mastering(
+  world: World,
+  trick: TrickId,
+  known: Frozen<List<Move>>,
+  edit budget: Budget,
+) -> Trial {
   claim if succeeds { result.trick == trick }
 
-  // A saving is certain only if the one search, with that trick mastered, finished.
+  // It tells what the one search, with that trick mastered, found.
   claim search.search.calls.size <= 1
   claim before search(mastered) { mastered == with_percent(world, trick, 100) }
   claim if succeeds {
-    last search returned outcome and result.is_finished == outcome.is_finished
+    last search returned outcome
+      and result.is_finished == outcome.is_finished
+      and outcome.route is some(best)
+      and result.moves.value == best.moves()
+  }
+
+  outcome = search(with_percent(world, trick, 100), edit budget, known: known.value)
+  best = outcome.route else panic("today's route still works with a trick mastered")
+  moves = best.moves()
+  Trial {
+    trick,
+    moves: if moves == known.value { known } else { Frozen.of(moves) },
+    time: best.expected_time(),
+    is_finished: outcome.is_finished,
+  }
+}
+
+fn advise(world: World, route: Route, trial: Trial) -> Advice {
+  claim if succeeds {
+    result.trick == trial.trick and result.is_finished == trial.is_finished
   }
 
   // "Wins from" compares today's route with the one that the search found.
   claim if succeeds and result.reroute_percent is some(percent) {
-    last search returned outcome
-      and outcome.route is some(best)
-      and wins_from(world, trick, percent, route.moves(), best.moves())
+    wins_from(world, trial.trick, percent, route.moves(), trial.moves.value)
   }
 
-  moves = route.moves()
-  tries = route.steps.filter(step => world.terms(step.move).risk?.trick == trick)
+  tries = route.steps.filter(step => world.terms(step.move).risk?.trick == trial.trick)
   retry_time = tries.sum(step => step.retry_time)
-  outcome = search(with_percent(world, trick, 100), edit budget, known: moves)
-  best = outcome.route else panic("today's route still works with a trick mastered")
-
-  // If today's route isn't the fastest, the new one may be quicker even without practice. That part
-  // of the gain isn't the trick's.
-  unpracticed = time_of(world, best.moves()) else route.expected_time()
-  rerouted_saving = min(unpracticed, route.expected_time()) - best.expected_time()
+  rerouted_saving = route.expected_time() - trial.time
   Advice {
-    trick,
+    trick: trial.trick,
     retry_time,
     saving: max(retry_time, rerouted_saving),
-    is_finished: outcome.is_finished,
+    is_finished: trial.is_finished,
     reroute_percent: if rerouted_saving > retry_time {
-      break_even(world, trick, moves, best.moves())
+      break_even(world, trial.trick, route.moves(), trial.moves.value)
     } else {
       none
     },

@@ -9,7 +9,7 @@ fn fastest_route(world: World) -> Route? {
 
 fn ranking_of(text: Str, steps: Size = 1_000_000) -> List<Advice> {
   world = map_file.parse(text)
-  rank_tricks(world, fastest_route(world) else panic("the map has a route"), steps)
+  rank_tricks(world, fastest_route(world) else panic("the map has a route"), steps).ranking
 }
 
 const course = """
@@ -64,7 +64,27 @@ test "a trick gets no credit for what's wrong with today's route" {
     "room a, b\ntrick unused 1/2\nstart a\nfinish b\npassage a -> b 9\npassage a -> b 1"
   )
   slow = replay(world, [:walk(PassageId(0))]) else panic("that's legal")
-  expect rank_tricks(world, slow, 1_000).map(advice => advice.saving) == [0]
+  plan = rank_tricks(world, slow, 1_000)
+  expect plan.route.moves() == [:walk(PassageId(1))]
+  expect plan.ranking.map(advice => advice.saving) == [0]
+}
+
+test "an earlier trick's saving is measured from a route that a later trick's search finds" {
+  world = map_file.parse("""
+    room a, b
+    trick clip 0/2
+    trick hop 1/2
+    start a
+    finish b
+    passage a -> b 60
+    passage a -> b 1 trick clip
+    passage a -> b 5 trick hop
+    """)
+  slow = replay(world, [:walk(PassageId(0))]) else panic("that's legal")
+  plan = rank_tricks(world, slow, 1_000)
+  expect plan.route.expected_time() == 10_000
+  expect plan.ranking.map(advice => (advice.saving, advice.reroute_percent))
+    == [(9_000, some(11)), (5_000, none)]
 }
 
 test "each saving is the model's, on random maps" {
@@ -99,7 +119,8 @@ test "whatever the budget, a saving is the model's if it's certain, and otherwis
       saving = today - (practiced.fastest_time() else panic("practice closes no way"))
       for steps in 0..600 by 10 {
         var budget = Budget.new(steps)
-        advice = advise(world, route, TrickId(trick), edit budget)
+        trial = try_mastering(world, TrickId(trick), Frozen.of(route.moves()), edit budget)
+        advice = advise(world, route, trial)
         expect advice.retry_time <= advice.saving <= saving
         if advice.is_finished {
           expect advice.saving == saving
