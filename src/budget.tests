@@ -27,3 +27,44 @@ fn lines(count: Size, line: fn(Size) -> Text) -> Text {
 test "a thousand abilities don't slow down each step" {
   expect_work_in_proportion(lines(1_000, at => "ability f{at}") + model.random_toll_road(1).text())
 }
+
+// The ways that a map can name a great many things.
+type Clutter = none_at_all | abilities | keys | long_lists
+
+// Adds lines before and after a random map, which don't change its fastest time.
+fn Clutter.around(self, text: Str) -> Text {
+  count = 1_000
+  abilities = lines(count, at => "ability f{at}")
+  all = List.filled_by(count, at => "f{at}").join(", ")
+  match self {
+    :none_at_all => text
+    :abilities => abilities + text
+    :keys => lines(count, at => "item f{at}") + text + "room far\npassage far -> far 0 spends {all}"
+    :long_lists => "{abilities}{text}pickup all in r0 0 gives {all}\n"
+      + lines(20, _ => "passage r0 -> r0 0 needs {all}")
+  }
+}
+
+test "however many things a map names, the work is in proportion to the steps" {
+  set_time_limit(120s)
+  (clutter, seed) = (each(Clutter.all), each(0..3))
+  sketch = each(
+    model.random_sketch(seed),
+    model.random_toll_road(seed),
+    model.random_market(seed),
+    model.random_quest(seed),
+  )
+  expect_work_in_proportion(clutter.around(sketch.text()))
+}
+
+test "however many things a map names, it has the model's fastest time" {
+  set_time_limit(120s)
+  clutter = each(Clutter.all)
+  for seed in 0..6 {
+    for sketch in [model.random_sketch(seed), model.random_toll_road(seed)] {
+      var budget = Budget.new(100_000_000)
+      outcome = search(map_file.parse(clutter.around(sketch.text())), edit budget)
+      expect outcome.is_finished and outcome.route?.expected_time() == sketch.fastest_time()
+    }
+  }
+}
