@@ -1,8 +1,8 @@
 // What the runner can try in each room, and what it's expected to take. Anything with a trick that
 // she has never landed is left out.
 import ./legality { is_within_skill }
-import ./optimality { move_time }
-import ./world { PassageId, PickupId, RoomId, Terms, World }
+import ./optimality { is_never_spent, move_time }
+import ./world { ItemId, PassageId, PickupId, RoomId, Terms, World }
 
 pub data Exit { passage: PassageId, to: RoomId, time: Size }
 pub data Stop { pickup: PickupId, time: Size }
@@ -10,6 +10,7 @@ pub data Stop { pickup: PickupId, time: Size }
 pub type Atlas {
   pub readonly exits: SideTable<RoomId, List<Exit>>,
   pub readonly stops: SideTable<RoomId, List<Stop>>,
+  pub readonly spendable: List<ItemId>,  // the items that some passage or pickup spends
 }
 
 pub spec fn Exit.is_from(self, world: World, room: Int) -> Bool {
@@ -36,7 +37,14 @@ pub spec fn Atlas.is_of(self, world: World) -> Bool {
       every stop in stops { stop.is_in(world, room) }
     })
     and (every id: PassageId { is_exit_listed(world, @exits, id) })
-    and every id: PickupId { is_stop_listed(world, @stops, id) }
+    and (every id: PickupId { is_stop_listed(world, @stops, id) })
+    and has_every_spent_item(world, @spendable)
+}
+
+pub spec fn has_every_spent_item(world: World, items: [ItemId]) -> Bool {
+  every item in 0..world.items.size {
+    is_never_spent(world, item) or any listed in items { Int(listed) == item }
+  }
 }
 
 spec fn is_exit_listed(world: World, exits: SideTable<RoomId, List<Exit>>, id: PassageId) -> Bool {
@@ -82,7 +90,41 @@ pub fn Atlas.new(world: World) -> Atlas {
     stops[pickup.room].push(Stop { pickup: id, time })
   }
 
-  Atlas { exits, stops }
+  Atlas { exits, stops, spendable: spendable_items(world) }
+}
+
+fn spendable_items(world: World) -> List<ItemId> {
+  claim has_every_spent_item(world, result)
+
+  var items = Set<ItemId>()
+  for at, passage in world.passages {
+    invariant every earlier in world.passages[..at] {
+      every spend in earlier.terms.spends { items.has(spend.item) }
+    }
+
+    add_spent(edit items, passage.terms)
+  }
+
+  for at, pickup in world.pickups {
+    invariant every passage in world.passages {
+      every spend in passage.terms.spends { items.has(spend.item) }
+    }
+
+    invariant every earlier in world.pickups[..at] {
+      every spend in earlier.terms.spends { items.has(spend.item) }
+    }
+
+    add_spent(edit items, pickup.terms)
+  }
+
+  items.keys()
+}
+
+fn add_spent(edit items: Set<ItemId>, terms: Terms) {
+  claim every item in old items { items.has(item) }
+  claim every spend in terms.spends { items.has(spend.item) }
+
+  for spend in terms.spends { items.add(spend.item) }
 }
 
 fn expected_time(world: World, terms: Terms) -> Size? { terms.time + (try world.retry_time(terms)) }

@@ -8,6 +8,7 @@ pub type Inventory { pub readonly counts: List<Int> }
 // How many of one item a list of amounts comes to.
 pub spec fn total(amounts: [Amount], item: Int) -> Int {
   claim result >= 0
+  claim result == 0 or any amount in amounts { Int(amount.item) == item }
 
   last = amounts.last() else return 0
   total(amounts[..amounts.size - 1], item) + if Int(last.item) == item { last.count } else { 0 }
@@ -72,6 +73,10 @@ pub fn Inventory.add(edit self, world: World, gives: [Amount]) {
     sum = @count(gift.item) + gift.count
     @counts[Int(gift.item)] = min(sum, world.items[gift.item].capacity else sum)
   }
+}
+
+pub fn Inventory.has_as_many(self, items: [ItemId], other: Inventory) -> Bool {
+  items.all(item => @count(item) >= other.count(item))
 }
 
 // With this inventory she can do all that she could with the other.

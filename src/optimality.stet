@@ -1,5 +1,6 @@
 // What it means for a route to be the fastest, and why a search may pass over some of the ways to
 // begin one. Like legality.stet, this is only for claims.
+import ./inventory { total }
 import ./legality {
   checkpoint_after, held, is_complete, is_legal, may_follow, room_after, terms_of,
 }
@@ -35,6 +36,57 @@ pub spec fn flags_after(world: World, moves: [Move]) -> [Bool] {
 
   range_list(0, world.pickups.size)
     .map(id => moves.any(move => move is :collect(got) and Int(got) == id))
+}
+
+// All that the flagged pickups give of one item.
+pub spec fn gifts(world: World, flags: [Bool], item: Int) -> Int {
+  claim result >= 0
+
+  is_last_flagged = flags.last() else return 0
+  earlier = gifts(world, flags[..flags.size - 1], item)
+  pickup = world.pickups.get(flags.size - 1) else return earlier
+  earlier + if is_last_flagged { total(pickup.gives, item) } else { 0 }
+}
+
+pub proof fn gifts_with_one_more(world: World, flags: [Bool], id: Int) {
+  require 0 <= id < flags.size, flags.size <= world.pickups.size
+  claim every item in 0..world.items.size {
+    gifts(world, flags.with_item_at(id, true), item)
+      == gifts(world, flags, item)
+        + if flags[id] { 0 } else { total(world.pickups[id].gives, item) }
+  }
+}
+
+pub spec fn capped(world: World, item: Int, count: Int) -> Int {
+  min(count, world.items.get(item)?.capacity else count)
+}
+
+pub spec fn is_never_spent(world: World, item: Int) -> Bool {
+  (every passage in world.passages { total(passage.terms.spends, item) == 0 })
+    and every pickup in world.pickups { total(pickup.terms.spends, item) == 0 }
+}
+
+// What she holds of such an item depends only on which pickups she has, and not on her way to them.
+pub proof fn she_keeps_what_is_never_spent(world: World, moves: [Move], item: Int) {
+  require is_playable(world, moves), 0 <= item < world.items.size, is_never_spent(world, item)
+  decreases moves.size
+  claim held(world, moves, item) == capped(
+    world,
+    item,
+    total(world.starts_with, item) + gifts(world, flags_after(world, moves), item),
+  )
+
+  if moves.last() is some(last) {
+    earlier = moves[..moves.size - 1]
+    she_keeps_what_is_never_spent(world, earlier, item)
+    flags = flags_after(world, earlier)
+    if last is :collect(id) {
+      prove flags_after(world, moves) == flags.with_item_at(Int(id), true)
+      gifts_with_one_more(world, flags, Int(id))
+    } else {
+      prove flags_after(world, moves) == flags
+    }
+  }
 }
 
 // Any number of moves, for a claim to range over.

@@ -4,9 +4,9 @@ part proofs/reach
 
 import bitset { BitSet }
 import ./atlas { Atlas }
-import ./inventory { Inventory, total }
+import ./inventory { Inventory }
 import ./legality { checkpoint_after, held, is_within_skill, may_follow, room_after, terms_of }
-import ./optimality { Aim, Opening, can_meet, flags_after }
+import ./optimality { Aim, Opening, can_meet, capped, flags_after, gifts, gifts_with_one_more }
 import ./world { Amount, Move, PassageId, PickupId, RoomId, World }
 
 pub type Reach {

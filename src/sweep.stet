@@ -14,7 +14,7 @@ import ./inventory { Inventory }
 import ./legality { checkpoint_after, held, is_complete, is_legal, may_follow, room_after }
 import ./optimality {
   Aim, Opening, a_route_meets_its_time, as_good_meets_every_aim, can_meet, flags_after, is_as_good,
-  is_playable, time_taken,
+  is_never_spent, is_playable, she_keeps_what_is_never_spent, time_taken,
 }
 import ./reach { Reach }
 import ./route { TooLong, max_time }
@@ -25,6 +25,10 @@ const no_limit = Int.max_value()
 // A layer's entries are most of a search's memory, so they're charged by their size: this much, and
 // a step for each item. That lets the budget limit memory as well as time.
 const steps_per_entry = 16
+
+// A map can name any number of items, so a move or a comparison is charged a further step for each
+// run of this many counts that it goes through.
+const counts_per_step = 64
 
 // The moves that led to a state, last first. States share the part that they have in common.
 type Trail { move: Move, before: Frozen<Trail>? }
@@ -297,6 +301,7 @@ fn Sweep.try_every_move(edit self, state: State, edit budget: Budget) {
       @has_tried(done, :walk(tried.passage))
     }
 
+    budget.spend(steps_to_count(world, world.passages[exit.passage].terms, is_pickup: false))
     next = state.after_exit(world, exit) else continue
     @enqueue(next, :walk(exit.passage), edit budget)
   }
@@ -320,11 +325,18 @@ fn Sweep.try_every_move(edit self, state: State, edit budget: Budget) {
 
     if @collected.has(Int(stop.pickup)) { continue }
     proof as_good_meets_every_aim(world, done, done + [:collect(stop.pickup)])
+    budget.spend(steps_to_count(world, world.pickups[stop.pickup].terms, is_pickup: true))
     next = state.after_stop(world, stop) else continue
     @add_to_next_layer(next, stop.pickup, edit budget)
   }
 
   prove every id: PickupId { @has_tried(done, :collect(id)) }
+}
+
+// A move goes through what it needs, and through her whole inventory if it may change that.
+fn steps_to_count(world: World, terms: Terms, is_pickup: Bool) -> Size {
+  changed = if is_pickup or not terms.spends.is_empty() { world.items.size } else { 0 }
+  (terms.needs.size + changed) / counts_per_step
 }
 
 fn Sweep.enqueue(edit self, take state: State, move: Move, edit budget: Budget) {
@@ -398,9 +410,10 @@ fn Sweep.is_stranded(self, collected: BitSet, state: State, edit budget: Budget)
 }
 
 // She has already been here, no later, with the same checkpoint and at least as much of everything.
-// Holding more never closes a way, so this state can't lead anywhere sooner.
+// Holding more never closes a way, so this state can't lead anywhere sooner. Both have the
+// same pickups, so they can only differ in what's spendable.
 fn Sweep.is_outdone(self, state: State, edit budget: Budget) -> Bool {
-  proved require @has_real_rooms(), @has_settled_by(state.time)
+  proved require @atlas.is_of(@world), @has_real_rooms(), @has_settled_by(state.time)
   claim every done: Opening {
     if succeeds
         and result
@@ -418,9 +431,14 @@ fn Sweep.is_outdone(self, state: State, edit budget: Budget) -> Bool {
 
   earlier = @settled[state.room]
   budget.spend(earlier.size)
-  earlier.any(
-    other => other.checkpoint == state.checkpoint and other.inventory.covers(state.inventory)
-  )
+  spendable = @atlas.spendable
+  for other in earlier {
+    if other.checkpoint != state.checkpoint { continue }
+    budget.spend(spendable.size / counts_per_step)
+    if other.inventory.has_as_many(spendable, state.inventory) { return true }
+  }
+
+  false
 }
 
 fn State.after_exit(self, world: World, exit: Exit) -> State? {

@@ -1,29 +1,6 @@
 // Why a run can't be completed if something is out of reach.
 part of reach
 
-// All that the flagged pickups give of one item.
-spec fn gifts(world: World, flags: [Bool], item: Int) -> Int {
-  claim result >= 0
-
-  is_last_flagged = flags.last() else return 0
-  earlier = gifts(world, flags[..flags.size - 1], item)
-  pickup = world.pickups.get(flags.size - 1) else return earlier
-  earlier + if is_last_flagged { total(pickup.gives, item) } else { 0 }
-}
-
-proof fn gifts_with_one_more(world: World, flags: [Bool], id: Int) {
-  require 0 <= id < flags.size, flags.size <= world.pickups.size
-  claim every item in 0..world.items.size {
-    gifts(world, flags.with_item_at(id, true), item)
-      == gifts(world, flags, item)
-        + if flags[id] { 0 } else { total(world.pickups[id].gives, item) }
-  }
-}
-
-spec fn capped(world: World, item: Int, count: Int) -> Int {
-  min(count, world.items.get(item)?.capacity else count)
-}
-
 proof fn she_holds_what_she_can_carry(world: World, done: [Move], item: Int) {
   claim capped(world, item, held(world, done, item)) == held(world, done, item)
 }

@@ -162,16 +162,27 @@ spec fn Sweep.is_owed(self, starts: [State], aim: Aim) -> Bool {
 }
 
 proof fn outdone_is_covered(pass: Sweep, state: State, done: [Move], earlier: [State]) {
-  require pass.has_real_rooms(), pass.has_settled_by(state.time)
+  require pass.atlas.is_of(pass.world), pass.has_real_rooms(), pass.has_settled_by(state.time)
   require pass.settled.get(state.room) is some(states) and identical(states[..], earlier)
   require state.is_after(pass.world, done), collects(pass.world, done, pass.collected)
   claim every other in earlier {
-    if other.checkpoint == state.checkpoint and every item, count in other.inventory.counts {
-      state.inventory.counts.get(item) is some(less) and less <= count
+    if other.checkpoint == state.checkpoint and every item in pass.atlas.spendable {
+      (state.inventory.counts.get(Int(item)) else 0)
+        <= (other.inventory.counts.get(Int(item)) else 0)
     } {
       pass.covers_all_from(done)
     }
   } by {
+    prove flags_after(pass.world, other.moves()) == flags_after(pass.world, done)
+    prove every item in 0..pass.world.items.size {
+      if is_never_spent(pass.world, item) {
+        held(pass.world, other.moves(), item) == held(pass.world, done, item)
+      }
+    } by {
+      she_keeps_what_is_never_spent(pass.world, other.moves(), item)
+      she_keeps_what_is_never_spent(pass.world, done, item)
+    }
+
     prove is_as_good(pass.world, other.moves(), done)
     as_good_meets_every_aim(pass.world, other.moves(), done)
   }
