@@ -1,5 +1,6 @@
 // The budget has to limit a search's time, whatever the map. A test measures CPU time by counting
 // calls and loop passes, so these give the same result on every machine.
+import random
 import tasks
 import ./map_file
 import ./model
@@ -67,4 +68,26 @@ test "however many things a map names, it has the model's fastest time" {
       expect outcome.is_finished and outcome.route?.expected_time() == sketch.fastest_time()
     }
   }
+}
+
+// A hub with this many side rooms, each with an objective. Each room opens with the reward from the
+// one before it, and the map lists them in any order. `door` and `reward` give a room's clauses.
+fn story(length: Size, seed: Int, door: fn(Size) -> Text, reward: fn(Size) -> Text) -> Text {
+  var rng = random.new(seed), order = List.filled_by(length, at => at)
+  rng.shuffle(edit order)
+  var text = "room hub\nstart hub\n"
+  for at in order {
+    clause = if at == 0 { "" } else { door(at) }
+    text.add(
+      "room r{at}\npassage hub <-> r{at} 1 {clause}\nobjective o{at} in r{at} 1 {reward(at)}\n"
+    )
+  }
+
+  text
+}
+
+test "a long story of doors that each take one more star doesn't slow down each step" {
+  expect_work_in_proportion(
+    "item star\n" + story(1_000, 1, at => "needs {at} star", _ => "gives star")
+  )
 }
