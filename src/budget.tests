@@ -91,3 +91,25 @@ test "a long story of doors that each take one more star doesn't slow down each 
     "item star\n" + story(1_000, 1, at => "needs {at} star", _ => "gives star")
   )
 }
+
+test "however one find leads to the next, the work is in proportion to the steps" {
+  set_time_limit(120s)
+  (length, seed) = (each(30, 150, 1_000), each(0..2))
+  expect_work_in_proportion(
+    each(
+      "item star\n" + story(length, seed, at => "needs {at} star", _ => "gives star"),
+      "item coin\n"
+        + story(length, seed, at => "spends {at * 50} coin", at => "gives {(at + 1) * 50} coin"),
+      lines(length, at => "ability f{at}")
+        + story(length, seed, at => "needs f{at - 1}", at => "gives f{at}"),
+      lines(length, at => "item k{at}")
+        + story(length, seed, at => "spends k{at - 1}", at => "gives k{at}"),
+      "item star\n" + story(
+        length,
+        seed,
+        _ => "",
+        at => if at == 0 { "gives star" } else { "needs {at} star gives star" },
+      ),
+    )
+  )
+}

@@ -1,4 +1,5 @@
 import ./map_file
+import ./model
 
 const dungeon = """
   room gate, hall, crypt, attic
@@ -27,4 +28,45 @@ test "without a pickup, she misses all that it leads to" {
   expect reach.missing_objectives(world) == [PickupId(1)]
   expect reach.missing_finish(world) == RoomId(2)
   expect not reach.has_everything(world)
+}
+
+// Tries every passage and pickup over and over, until none of them adds anything.
+fn slow_reach(world: World, without: PickupId?) -> (List<Bool>, List<Bool>, List<Bool>) {
+  var rooms = world.rooms.map(_ => false), inventory = Inventory.at_start(world)
+  var passages = world.passages.map(_ => false), pickups = world.pickups.map(_ => false)
+  rooms[Int(world.start)] = true
+  for _ in 0..world.size() {
+    for id, passage in world.passages {
+      if not rooms[Int(passage.from)] or not can_do(world, inventory, passage.terms) { continue }
+      passages[id] = true
+      rooms[Int(passage.to)] = true
+    }
+
+    for id, pickup in world.pickups {
+      if pickups[id] or without == PickupId(id) { continue }
+      if not rooms[Int(pickup.room)] or not can_do(world, inventory, pickup.terms) { continue }
+      pickups[id] = true
+      inventory.add(world, pickup.gives)
+    }
+  }
+
+  (rooms, passages, pickups)
+}
+
+fn can_do(world: World, inventory: Inventory, terms: world.Terms) -> Bool {
+  world.retry_time(terms) is not none
+    and (terms.needs + terms.spends).all(amount => inventory.count(amount.item) >= amount.count)
+}
+
+test "reaches just what trying everything again and again would, on random maps" {
+  for seed in 0..1_000 {
+    sketch = if seed < 20 { model.random_quest(seed) } else { model.random_sketch(seed) }
+    world = map_file.parse(sketch.text())
+    for id in 0..=world.pickups.size {
+      without = if id < world.pickups.size { some(PickupId(id)) } else { none }
+      reach = Reach.new(world, Atlas.new(world), without)
+      expect (reach.rooms.items, reach.passages.items, reach.pickups.items)
+        == slow_reach(world, without)
+    }
+  }
 }
