@@ -15,10 +15,13 @@ fn expect_work_in_proportion(text: Str) {
   var trial_run = Budget.new(steps)
   _ = search(world, edit trial_run)
   charged = steps - trial_run.steps_left + world.size()
-  tasks.isolated(limits: tasks.Limits { cpu: :total(1us * charged / 2) }, () => {
+  steps_left = tasks.isolated(limits: tasks.Limits { cpu: :total(1us * charged / 2) }, () => {
     var budget = Budget.new(steps)
     _ = search(world, edit budget)
+    budget.steps_left
   })
+
+  expect steps_left == trial_run.steps_left
 }
 
 fn lines(count: Size, line: fn(Size) -> Text) -> Text {

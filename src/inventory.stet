@@ -40,8 +40,10 @@ pub fn Inventory.has_all(self, needs: [Amount]) -> Bool {
   needs.all(need => @count(need.item) >= need.count)
 }
 
-pub fn Inventory.can_meet(self, terms: Terms) -> Bool {
-  @has_all(terms.needs) and @has_all(terms.spends)
+// Returns the first thing that the terms need or spend, and that she has too few of.
+pub fn Inventory.lack(self, terms: Terms) -> Amount? {
+  terms.needs.first_where(need => @count(need.item) < need.count)
+    else terms.spends.first_where(spend => @count(spend.item) < spend.count)
 }
 
 // Returns what's left after she spends these, or none if she has too few.

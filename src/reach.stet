@@ -7,6 +7,7 @@ import ./atlas { Atlas }
 import ./inventory { Inventory }
 import ./legality { checkpoint_after, held, is_within_skill, may_follow, room_after, terms_of }
 import ./optimality { Aim, Opening, can_meet, capped, flags_after, gifts, gifts_with_one_more }
+import ./waiting { Wait, Waiting }
 import ./world { Amount, Move, PassageId, PickupId, RoomId, World }
 
 pub type Reach {
@@ -83,36 +84,24 @@ pub fn Reach.from(
     pickups: SideTable { items: List.filled_by(world.pickups.size, id => collected.has(id)) },
   }
 
-  var untried = List<Move>(), blocked = List<Move>(), has_gained = false
+  var untried = List<Move>(), waiting = Waiting.new(world)
   spec had = reach.pickups.items
   for room in rooms { reach.enter(atlas, room, edit untried) }
 
   while untried.pop() is some(move) {
-    // She holds all that the reached pickups give, and each way out is untried or blocked.
+    // She holds all that the reached pickups give, and each way out is untried or waiting.
     invariant reach.has_gathered(world, had, at_first, inventory)
-    invariant reach.has_edges_in(world, atlas, untried, blocked)
-    invariant has_gained
-      or without is not none
-      or every edge in blocked { edge is :return_to(_) or is_blocked(world, inventory, edge) }
-    invariant not (untried.is_empty() and has_gained)
+    invariant without is not none or reach.has_edges_in(world, atlas, untried, waiting, inventory)
 
-    match move {
-      :walk(id) if inventory.can_meet(world.passages[id].terms) => {
-        reach.passages[id] = true
-        reach.enter(atlas, world.passages[id].to, edit untried)
-      }
-      :collect(id) if without != id and inventory.can_meet(world.pickups[id].terms) => {
-        proof gifts_with_one_more(world, reach.pickups.items, Int(id))
-        reach.pickups[id] = true
-        inventory.add(world, world.pickups[id].gives)
-        has_gained = true
-      }
-      else => blocked.push(move)
-    }
-
-    if untried.is_empty() and has_gained {
-      swap(edit untried, edit blocked)
-      has_gained = false
+    if inventory.lack(world.terms(move)) is some(lacks) {
+      waiting.add(Wait { move, lacks })
+    } else if move is :walk(id) {
+      reach.passages[id] = true
+      reach.enter(atlas, world.passages[id].to, edit untried)
+    } else if move is :collect(id) and without != id {
+      proof gifts_with_one_more(world, reach.pickups.items, Int(id))
+      reach.pickups[id] = true
+      gain(world, world.pickups[id].gives, edit inventory, edit waiting, edit untried)
     }
   }
 
@@ -121,6 +110,37 @@ pub fn Reach.from(
   }
 
   reach
+}
+
+// Adds to her inventory, and has her try again each move that was waiting for that much.
+fn gain(
+  world: World,
+  gives: [Amount],
+  edit inventory: Inventory,
+  edit waiting: Waiting,
+  edit untried: List<Move>,
+) {
+  claim every move in old untried { untried.has(move) }
+  claim every wait: Wait {
+    if is_waiting(world, old waiting, old inventory, wait) {
+      untried.has(wait.move) or is_waiting(world, waiting, inventory, wait)
+    }
+  }
+
+  inventory.add(world, gives)
+  for at, gift in gives {
+    invariant every move in old untried { untried.has(move) }
+    invariant every wait: Wait {
+      if (old waiting).has(wait) {
+        untried.has(wait.move)
+          or (waiting.has(wait) and every given in gives[..at] {
+            given.item != wait.lacks.item or is_short_of(inventory, [wait.lacks])
+          })
+      }
+    }
+
+    waiting.release(gift.item, inventory.count(gift.item), edit untried)
+  }
 }
 
 fn Reach.enter(edit self, atlas: Atlas, room: RoomId, edit untried: List<Move>) {

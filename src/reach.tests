@@ -1,5 +1,6 @@
 import ./map_file
 import ./model
+import ./world { Terms }
 
 const dungeon = """
   room gate, hall, crypt, attic
@@ -53,7 +54,7 @@ fn slow_reach(world: World, without: PickupId?) -> (List<Bool>, List<Bool>, List
   (rooms, passages, pickups)
 }
 
-fn can_do(world: World, inventory: Inventory, terms: world.Terms) -> Bool {
+fn can_do(world: World, inventory: Inventory, terms: Terms) -> Bool {
   world.retry_time(terms) is not none
     and (terms.needs + terms.spends).all(amount => inventory.count(amount.item) >= amount.count)
 }

@@ -39,10 +39,13 @@ spec fn Reach.has_edges_in(
   world: World,
   atlas: Atlas,
   untried: [Move],
-  blocked: [Move],
+  waiting: Waiting,
+  most: Inventory,
 ) -> Bool {
   not atlas.is_of(world) or every move: Move {
-    not @is_edge(world, move) or untried.has(move) or blocked.has(move)
+    not @is_edge(world, move)
+      or untried.has(move)
+      or any wait: Wait { wait.move == move and is_waiting(world, waiting, most, wait) }
   }
 }
 
@@ -74,6 +77,14 @@ spec fn is_short_of(most: Inventory, amounts: [Amount]) -> Bool {
 spec fn is_blocked(world: World, most: Inventory, move: Move) -> Bool {
   terms_of(world, move) is some(terms)
     and (is_short_of(most, terms.needs) or is_short_of(most, terms.spends))
+}
+
+// The move is filed under something that it asks for, and that she's still short of.
+spec fn is_waiting(world: World, waiting: Waiting, most: Inventory, wait: Wait) -> Bool {
+  waiting.has(wait)
+    and is_short_of(most, [wait.lacks])
+    and terms_of(world, wait.move) is some(terms)
+    and (terms.needs.has(wait.lacks) or terms.spends.has(wait.lacks))
 }
 
 proof fn she_has_enough(world: World, reach: Reach, most: Inventory, done: [Move], move: Move) {
