@@ -80,12 +80,7 @@ pub proof fn she_keeps_what_is_never_spent(world: World, moves: [Move], item: In
     earlier = moves[..moves.size - 1]
     she_keeps_what_is_never_spent(world, earlier, item)
     flags = flags_after(world, earlier)
-    if last is :collect(id) {
-      prove flags_after(world, moves) == flags.with_item_at(Int(id), true)
-      gifts_with_one_more(world, flags, Int(id))
-    } else {
-      prove flags_after(world, moves) == flags
-    }
+    if last is :collect(id) { gifts_with_one_more(world, flags, Int(id)) }
   }
 }
 

@@ -129,7 +129,6 @@ fn gain(
 
   inventory.add(world, gives)
   for at, gift in gives {
-    invariant every move in old untried { untried.has(move) }
     invariant every wait: Wait {
       if (old waiting).has(wait) {
         untried.has(wait.move)

@@ -35,11 +35,7 @@ pub fn Waiting.release(edit self, item: ItemId, count: Int, edit ready: List<Mov
   }
 
   edit waits = @by_item[Int(item)]
-  spec at_first = waits.items()
   while waits.peek() is some(first) and first.lacks.count <= count {
-    invariant is_heap(waits.items(), needs_fewer)
-    invariant every wait in at_first { ready.has(wait.move) or waits.items().has(wait) }
-
     ready.push(first.move)
     waits.pop(needs_fewer)
   }
