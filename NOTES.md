@@ -5,6 +5,8 @@ The spec is a short brief, so these were decided here. Each would change the rou
 - **What does a missed trick cost?** Only time, and the same time whatever came before it. Items are spent once, on the try that lands. A miss that sends the runner back to a checkpoint has to be written as a longer `miss` time.
 - **What does a return to a checkpoint keep?** Everything: pickups stay collected, and spent items stay spent. It only moves the runner, to the last checkpoint room that she entered.
 - **What makes a trick worth practicing?** The time that the fastest route would gain if she never missed it, counting a change of route. How hard it is to learn isn't known, so it isn't counted.
+- **Which route is "wins from" about?** The one that's fastest with the trick mastered. If two passages use the trick, and the slightly quicker one has a much dearer miss, the note can say 92% when the other passage pays from 2%. The lowest percentage at which any route wins would take about seven more searches for each trick.
+- **Should a trick that she has never landed be ranked when the route isn't known to be the fastest?** It is, with "about". Its search may also improve on the route in other ways, and that gain can't be told apart from the trick's, so the saving can be many times too high.
 - **What is the budget?** A number of search steps and not a time, so that a map gives the same answer on every machine.
 
 ## Rules that must always hold
@@ -21,6 +23,7 @@ The spec is a short brief, so these were decided here. Each would change the rou
 - A run with a finish may pass through it before the objectives are done.
 - `needs` and `spends` are both measured against what she holds beforehand, so `needs 3 bomb spends 1 bomb` takes three bombs and not four.
 - A map is refused at its first mistake, with the line's number. That includes spending an ability, repeating a clause or an item in a list, and naming more of an item than its `max`.
+- A line ends with LF or CR LF. A CR by itself is only a space, so a comment runs on past it.
 - A map needs a start, and an objective or a finish. A map of `-` is read from standard input.
 - So that times and counts can't overflow, a count is at most a billion, a record has at most a million attempts, and a map is refused if a route being tried passes 30 million years.
 - A trick that would save nothing isn't listed. If no route exists, none is ranked, but the objectives that are out of reach and the tricks that she has never landed are named.

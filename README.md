@@ -25,7 +25,7 @@ Tricks most worth practicing
 3.  wall-jump      70%   0:01.286       0:01.286
 ```
 
-*Target* is what your timer should show at the end of a move, with average luck. *Mastery saves* is the gain if you never missed that trick, and the others stayed as they are. To see the other route that a note speaks of, raise the trick's record in the map and run it again.
+*Target* is what your timer should show at the end of a move, with average luck. *Mastery saves* is the gain if you never missed that trick, and the others stayed as they are. A note's other route is the one that's fastest once the trick is mastered, so a third route that uses the trick may pay off at a lower percentage. To see the route for a percentage, raise the trick's record in the map and run it again.
 
 ## Writing a map
 Write one thing on each line, and declare a name before you use it. A name is one word, and `#` begins a comment.
@@ -72,11 +72,11 @@ These can follow the time of a passage, a pickup or an objective, in any order:
 THINGS is a list such as `dash, 2 bomb`. A TIME is `6.5`, `1:05` or `1:02:03.250`, up to 24 hours. At 3/10 you miss 7 times for each 3 landings, so the clip above is expected to take 4 + 7 × 7/3 seconds. A trick that you've never landed is kept off your route, but still ranked.
 
 ## The budget
-`--budget STEPS` limits the search for the route, and the searches for the tricks share as many steps again. The default of 100 million takes several seconds, and a few hundred MB. Both grow with the budget. Each trick also costs a few passes over the map that the budget doesn't count, which only shows on a huge one: 200 tricks on 200,000 rooms took 9 seconds.
+`--budget STEPS` limits the search for the route, and the searches for the tricks share as many steps again. The default of 100 million takes several seconds, and a few hundred MB. Both grow with the budget. The budget doesn't count a few passes over the map for each trick, or up to 200 replays of a route for each "wins from". That only shows on a huge map: 200 tricks on 200,000 rooms took 11 seconds, and 200 such notes on a route of 50,000 moves took 31.
 
     tmp/speedroute examples/crater.map --budget 800
 
-If the budget runs out, you get the best route that any of those searches found, and it isn't called fastest. Savings that aren't certain say "at least" or "about". In trials, a map with 80 rooms and 26 pickups finished in a tenth of a second, and one with 144 rooms and 35 pickups didn't finish. Many optional pickups cost the most.
+If the budget runs out, you get the best route that any of those searches found, and it isn't called fastest. Savings that aren't certain say "at least" or "about". An "about" can be far off either way, since it's measured from a route that may be slow. In trials, a map with 80 rooms and 26 pickups finished in a tenth of a second, and one with 144 rooms and 35 pickups didn't finish. Many optional pickups cost the most.
 
 | Exit code | Meaning |
 |-|-|
@@ -109,5 +109,5 @@ The search skips any position that a lower bound on the time left says is too la
 - The lower bound, from every position that you could get to.
 - The size of each saving, and that one with "at least" isn't overstated.
 - The tables as they're printed, which the model plays row by row, and that an objective that's called out of reach is.
-- Reading the map, and counting the search's steps.
+- Reading the map, and that the search's work is in proportion to the steps that it's charged.
 - That you get an answer at all. The proofs don't rule out a map being refused, a search that never finishes, or a crash.
