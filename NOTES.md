@@ -1,13 +1,7 @@
 # Notes
 
 ## Open questions about the spec
-The spec is a short brief, so these were decided here. Each would change the routes if the owner meant otherwise.
-- **What does a missed trick cost?** Only time, and the same time whatever came before it. Items are spent once, on the try that lands. A miss that sends the runner back to a checkpoint has to be written as a longer `miss` time.
-- **What does a return to a checkpoint keep?** Everything: pickups stay collected, and spent items stay spent. It only moves the runner, to the last checkpoint room that she entered.
-- **What makes a trick worth practicing?** The time that the fastest route would gain if she never missed it, counting a change of route. How hard it is to learn isn't known, so it isn't counted.
-- **Which route is "wins from" about?** The one that's fastest with the trick mastered. If two passages use the trick, and the slightly quicker one has a much dearer miss, the note can say 92% when the other passage pays from 2%. The lowest percentage at which any route wins would take about seven more searches for each trick.
-- **Should a trick that she has never landed be ranked when the route isn't known to be the fastest?** It is, with "about". Its search may also improve on the route in other ways, and that gain can't be told apart from the trick's, so the saving can be many times too high.
-- **What is the budget?** A number of search steps and not a time, so that a map gives the same answer on every machine.
+None.
 
 ## Rules that must always hold
 1. I'm never sent through a passage, or to a pickup, before I hold what it needs.
@@ -16,9 +10,16 @@ The spec is a short brief, so these were decided here. Each would change the rou
 4. A route is called fastest only if the search finished within its budget, and then no route is faster.
 5. I can run the route as it's printed: each move begins where the last one ended, and it collects every objective and ends at the finish.
 6. The target times add up, and charge each trick for the retries that my own record predicts.
+7. My route is timed only if I could run it, by the same rules and times as a planned one.
+8. The planned route is never slower than mine, whatever the budget.
+9. A saved route, read back on the same map, is the same moves with the same targets.
 
 ## Other rules that a user would notice
-- Of two routes with the same expected time, either may be printed, but it's always the same one for the same map and budget.
+- A missed trick costs only time, and the same time whatever came before it. Items are spent once, on the try that lands. A miss that sends her back to a checkpoint has to be written as a longer `miss` time.
+- A return to a checkpoint only moves her: pickups stay collected, and spent items stay spent.
+- How hard a trick is to learn doesn't count in its rank. One that she has never landed is ranked even if the route isn't known to be the fastest, with "about".
+- The budget counts steps and not time, so a map gives the same answer on every machine.
+- Of two routes with the same expected time, hers is printed if she gave one of them. Otherwise either may be, but it's always the same one for the same map, budget and `--route`.
 - Entering a checkpoint room always replaces her checkpoint. Until she has been in one, she can't return anywhere, not even to the start.
 - A run with a finish may pass through it before the objectives are done.
 - `needs` and `spends` are both measured against what she holds beforehand, so `needs 3 bomb spends 1 bomb` takes three bombs and not four.
@@ -27,3 +28,10 @@ The spec is a short brief, so these were decided here. Each would change the rou
 - A map needs a start, and an objective or a finish. A map of `-` is read from standard input.
 - So that times and counts can't overflow, a count is at most a billion, a record has at most a million attempts, and a map is refused if a route being tried passes 30 million years.
 - A trick that would save nothing isn't listed. If no route exists, none is ranked, but the objectives that are out of reach and the tricks that she has never landed are named.
+- Her route is refused at the first line that's malformed or that she couldn't run, and lines are counted as in a map. On a map with no finish, that includes any move after the last objective. On a map with one, she may go on, so long as she ends there.
+- The map is read before her route, so a mistake in the map is the one that's reported. Her route is refused if it isn't UTF-8, or passes 30 million years.
+- `go to ROOM` doesn't look ahead: it takes the quickest passage that she can use just then, even if that spends an item that she needs later. `way 1` is accepted where there's only one passage.
+- A two-way passage from a room to itself counts as one way.
+- A trick counts as used by a route even if she never misses it.
+- `--save` replaces the whole file, comments and all. It does so before the report is printed, so the route is kept even if the report is lost.
+- The map can't be saved over by any name, whether that's a link or the file that standard input is redirected from. A map that comes through a pipe can't be recognized.
