@@ -127,4 +127,7 @@ fn add_spent(edit items: Set<ItemId>, terms: Terms) {
   for spend in terms.spends { items.add(spend.item) }
 }
 
-fn expected_time(world: World, terms: Terms) -> Size? { terms.time + (try world.retry_time(terms)) }
+// Returns none if the terms have a trick that she has never landed.
+pub fn expected_time(world: World, terms: Terms) -> Size? {
+  terms.time + (try world.retry_time(terms))
+}

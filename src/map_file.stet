@@ -149,7 +149,9 @@ fn Reader.read_passage(edit self, edit words: Words) {
   }
 
   @world.passages.push(Passage { from, to, terms })
-  if is_two_way { @world.passages.push(Passage { from: to, to: from, terms }) }
+  if is_two_way {
+    @world.passages.push(Passage { from: to, to: from, terms, is_repeat: from == to })
+  }
 }
 
 fn Reader.read_pickup(edit self, edit words: Words, is_objective: Bool) {

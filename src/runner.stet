@@ -68,6 +68,11 @@ pub fn Runner.play(edit self, world: World, move: Move) -> Bool {
   true
 }
 
+// She holds what the terms ask for, and has landed their trick.
+pub fn Runner.can_meet(self, world: World, terms: Terms) -> Bool {
+  after_meeting(world, terms, @inventory) is not none
+}
+
 pub fn Runner.is_done(self, world: World) -> Bool {
   proved require @is_on(world)
   claim result == is_complete(world, @moves)

@@ -30,8 +30,9 @@ pub data Terms {
   risk: Risk? = none,
 }
 
-// A passage goes one way. A map's two-way passage is two of these.
-pub data Passage { from: RoomId, to: RoomId, terms: Terms }
+// A passage goes one way. A map's two-way passage is two of these, so if it leads from a room to
+// itself, the second is only a repeat of the first.
+pub data Passage { from: RoomId, to: RoomId, terms: Terms, is_repeat: Bool = false }
 
 pub data Pickup { name: Text, room: RoomId, terms: Terms, gives: List<Amount>, is_objective: Bool }
 
