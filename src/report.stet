@@ -100,7 +100,7 @@ fn amounts_text(world: World, amounts: [Amount]) -> Text {
   amounts.map(amount => amount_text(world, amount)).join(", ")
 }
 
-fn amount_text(world: World, amount: Amount) -> Text {
+pub fn amount_text(world: World, amount: Amount) -> Text {
   item = world.items[amount.item]
   if item.is_ability { item.name } else { "{amount.count} {item.name}" }
 }

@@ -5,10 +5,10 @@ import ./world { Move, RoomId, Terms, World }
 
 pub type Runner {
   pub readonly moves: List<Move>,
-  room: RoomId,
-  checkpoint: RoomId?,
-  inventory: Inventory,
-  is_collected: List<Bool>,
+  pub readonly room: RoomId,
+  pub readonly checkpoint: RoomId?,
+  pub readonly inventory: Inventory,
+  pub readonly is_collected: List<Bool>,
 }
 
 // Her state is the one that her moves lead to.
