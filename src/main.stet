@@ -1,15 +1,17 @@
-// speedroute MAP [--budget STEPS]
+// speedroute MAP [--budget STEPS] [--route FILE]
 //
 // Reads a practice map, and prints the fastest route through it for this runner, and the tricks
-// that she'd gain most by practicing.
+// that she'd gain most by practicing. Given her own route, it plans from that and compares the two.
 import cli
 import io
 import system
 import ./budget { Budget }
+import ./comparison
 import ./map_file { BadMap }
 import ./practice { Plan }
 import ./report
-import ./route { TooLong }
+import ./route { Route, TooLong }
+import ./route_file { BadRoute }
 import ./search { Outcome, search }
 import ./world { World }
 
@@ -19,9 +21,14 @@ type Steps = Int where 1 <= it <= 1_000_000_000_000_000
 data Options {
   map: cli.FileOrDash,          // the map, or - for standard input
   budget: Steps = 100_000_000,  // steps for the route search, and as many for the tricks
+  route: cli.FileOrDash?,       // your own route, to time and to beat, or - for standard input
 }
+  where map.path() is not none or route is none or route?.path() is not none,
+    "the map and the route can't both be read from standard input"
 
-Options is cli.Cli { map as "MAP", budget as "--budget STEPS" }
+Options is cli.Cli {
+  map as "MAP", budget as "--budget STEPS", route as "--route FILE"
+}
 
 table Ending    | exit_code: u8 {
   route_printed | 0
@@ -31,7 +38,7 @@ table Ending    | exit_code: u8 {
   out_of_budget | 4
 }
 
-data NotUtf8 {}
+data NotUtf8 { input: Text }
 data Answer { text: Text, ending: Ending }
 
 // The output and the exit code say what the search found, and no more.
@@ -45,20 +52,24 @@ spec fn tells(output: [u8], exit_code: u8, outcome: Outcome) -> Bool {
 }
 
 fn answer(options: Options) -> Answer {
-  bytes = io.reader_or_stdin(options.map.path()).read_all()
-  world = map_file.parse(bytes.utf8() else fail NotUtf8 {})
-  describe(world, plan(world, options.budget), options.budget)
+  world = map_file.parse(read_text(options.map, "map"))
+  own = options.route.map(file => route_file.parse(world, read_text(file, "route")))
+  describe(world, plan(world, options.budget, own), options.budget, own)
 }
 
-fn plan(world: World, steps: Steps) -> Outcome {
+fn read_text(file: cli.FileOrDash, input: Str) -> Text {
+  io.reader_or_stdin(file.path()).read_all().into_text() else fail NotUtf8 { input }
+}
+
+fn plan(world: World, steps: Steps, own: Route?) -> Outcome {
   claim before search(searched, budget) { searched == world and budget.steps_left == steps }
   claim if succeeds { last search returned outcome and result == outcome }
 
   var budget = Budget.new(steps)
-  search(world, edit budget)
+  search(world, edit budget, known: own?.moves() else [])
 }
 
-fn describe(world: World, outcome: Outcome, steps: Steps) -> Answer {
+fn describe(world: World, outcome: Outcome, steps: Steps, own: Route?) -> Answer {
   claim if succeeds { tells(result.text, result.ending.exit_code, outcome) }
 
   // The route that's printed is the search's, or a faster one that was found for a trick. The
@@ -66,7 +77,11 @@ fn describe(world: World, outcome: Outcome, steps: Steps) -> Answer {
   claim if succeeds and outcome.route is some(found) {
     Plan { route, ranking } = practice.rank_tricks(world, found, steps)
     advice = report.practice_text(world, ranking, is_fastest: outcome.is_finished)
-    result.text == "{report.verdict(outcome)}\n" + report.route_text(world, route) + advice
+    result.text
+        == "{report.verdict(outcome)}\n"
+          + report.route_text(world, route)
+          + advice
+          + comparison.text(world, route, own)
       and (route == found or practice.improves_on(world, route, found))
       and practice.is_best_found(world, route)
   }
@@ -79,7 +94,8 @@ fn describe(world: World, outcome: Outcome, steps: Steps) -> Answer {
 
   Plan { route, ranking } = practice.rank_tricks(world, found, steps)
   advice = report.practice_text(world, ranking, is_fastest: outcome.is_finished)
-  Answer { text: verdict + report.route_text(world, route) + advice, ending: :route_printed }
+  text = verdict + report.route_text(world, route) + advice + comparison.text(world, route, own)
+  Answer { text, ending: :route_printed }
 }
 
 // Prints the message on standard error, with any control characters escaped.
@@ -116,9 +132,11 @@ fn main() -> u8 {
   Answer { text, ending } = answer(options) catch e {
     return complain(:bad_input, match e {
       io.Error(reason) => "{reason}"
-      NotUtf8(_) => "the map isn't UTF-8 text"
+      NotUtf8 { input } => "the {input} isn't UTF-8 text"
       BadMap { line: some(line), message } => "line {line}: {message}"
       BadMap { line: none, message } => message
+      BadRoute { line: some(line), message } => "route line {line}: {message}"
+      BadRoute { line: none, message } => message
       TooLong(_) => "a route on this map takes too long to count (over 30 million years)"
     })
   }

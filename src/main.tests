@@ -258,3 +258,199 @@ test "a reader that goes away ends the tool with 141" with scenarios {
     expect process.wait_for_exit(1m) == 141
   })
 }
+
+const keep = """
+  room gate, hall, tower, loft, crypt
+  checkpoint gate reload 3
+  ability dash
+  item bomb max 2
+  trick parry 1/2
+  trick ledge 3/4
+  trick clip 1/5
+  start gate
+  finish gate
+  passage gate <-> hall 10
+  passage hall -> tower 20
+  passage hall -> tower 6 trick ledge miss 3
+  passage tower -> loft 1
+  passage loft -> hall 4
+  passage hall <-> crypt 30
+  passage hall <-> crypt 8 needs dash
+  passage hall -> crypt 4 trick clip miss 5
+  passage crypt -> tower 2 spends bomb
+  pickup boots in loft 2 gives dash
+  pickup bag in hall 4 gives 2 bomb
+  objective bell in tower 5
+  objective lich in crypt 15 trick parry miss 6
+  """
+
+const keep_route = """
+  # What I run today
+  go to hall
+  pick up bag
+  go to crypt
+  objective lich
+
+  go to tower   # through the wall
+  pick up bell
+  return to gate
+  """
+
+const sky = """
+  room hub, east, west
+  start hub
+  finish hub
+  passage hub <-> east 5
+  passage hub <-> west 7
+  objective sun in east 1
+  objective moon in west 2
+  """
+
+const wall = """
+  room yard, cave, vault
+  item bomb
+  start yard with 1 bomb
+  passage yard -> cave 4 spends bomb
+  passage yard -> cave 9
+  passage cave -> vault 3 spends bomb
+  objective idol in vault 2
+  """
+
+fn run_with_route(map: Str, route: Str, options: Str = "") -> CommandResult {
+  write_file("my.map", map)
+  write_file("my.route", route)
+  run_command("my.map --route my.route {options}".trim())
+}
+
+test "a slower route of her own is timed after the usual report" with scenarios {
+  with_tool(() => {
+    expect run_with_route(keep, keep_route) == CommandResult {
+      stdout: """
+        Fastest route
+        Time: 1:01.000 expected, 0:54.000 with no misses
+        Objectives: bell, lich
+
+          Target     Takes  Move            Notes
+        0:10.000  0:10.000  go to hall
+        0:17.000  0:07.000  go to tower     ledge at 75%, retries 0:01.000
+        0:22.000  0:05.000  OBJECTIVE bell
+        0:23.000  0:01.000  go to loft
+        0:25.000  0:02.000  pick up boots   gives dash
+        0:29.000  0:04.000  go to hall
+        0:37.000  0:08.000  go to crypt     needs dash
+        0:58.000  0:21.000  OBJECTIVE lich  parry at 50%, retries 0:06.000
+        1:01.000  0:03.000  RETURN to gate
+
+        Tricks most worth practicing
+            Trick  Record  Costs now  Mastery saves  Notes
+        1.  clip      20%   0:00.000       0:12.000  by another route, which wins from 30%
+        2.  parry     50%   0:06.000       0:06.000
+        3.  ledge     75%   0:01.000       0:01.000
+
+        Your route is 0:08.000 slower
+        Time: 1:09.000 expected, 0:43.000 with no misses
+        Objectives: lich, bell
+
+          Target     Takes  Move            Notes
+        0:10.000  0:10.000  go to hall
+        0:14.000  0:04.000  pick up bag     gives 2 bomb
+        0:38.000  0:24.000  go to crypt     clip at 20%, retries 0:20.000
+        0:59.000  0:21.000  OBJECTIVE lich  parry at 50%, retries 0:06.000
+        1:01.000  0:02.000  go to tower     spends 1 bomb
+        1:06.000  0:05.000  OBJECTIVE bell
+        1:09.000  0:03.000  RETURN to gate
+
+        """,
+    }
+  })
+}
+
+test "with no budget to beat it, the planned route is hers" with scenarios {
+  with_tool(() => {
+    write_file("keep.map", keep)
+    route = keep_route.replace("go to crypt", "go to crypt way 1")
+    expect run_command("keep.map --route - --budget 1", input: route) == CommandResult {
+      stdout: """
+        Best route found before the budget ran out (a larger --budget may beat it)
+        Time: 1:15.000 expected, 1:09.000 with no misses
+        Objectives: lich, bell
+
+          Target     Takes  Move            Notes
+        0:10.000  0:10.000  go to hall
+        0:14.000  0:04.000  pick up bag     gives 2 bomb
+        0:44.000  0:30.000  go to crypt
+        1:05.000  0:21.000  OBJECTIVE lich  parry at 50%, retries 0:06.000
+        1:07.000  0:02.000  go to tower     spends 1 bomb
+        1:12.000  0:05.000  OBJECTIVE bell
+        1:15.000  0:03.000  RETURN to gate
+
+        Tricks most worth practicing (the budget ran out, so some may be missing or out of order)
+            Trick  Record  Costs now   Mastery saves  Notes
+        1.  parry     50%   0:06.000  about 0:06.000
+
+        The planned route is yours.
+
+        """,
+    }
+  })
+}
+
+test "of two routes that tie, the planned one is hers" with scenarios {
+  sun = "go to east\nOBJECTIVE sun\ngo to hub\n"
+  moon = "go to west\nOBJECTIVE moon\ngo to hub\n"
+  with_tool(() => {
+    expect run_with_route(sky, sun + moon).stdout.lines()[2] == "Objectives: sun, moon"
+    expect run_with_route(sky, moon + sun) == CommandResult {
+      stdout: """
+        Fastest route
+        Time: 0:27.000 expected, 0:27.000 with no misses
+        Objectives: moon, sun
+
+          Target     Takes  Move            Notes
+        0:07.000  0:07.000  go to west
+        0:09.000  0:02.000  OBJECTIVE moon
+        0:16.000  0:07.000  go to hub
+        0:21.000  0:05.000  go to east
+        0:22.000  0:01.000  OBJECTIVE sun
+        0:27.000  0:05.000  go to hub
+
+        The planned route is yours.
+
+        """,
+    }
+  })
+}
+
+test "her route can be empty" with scenarios {
+  with_tool(() => {
+    expect run_with_route("room a\nstart a\nfinish a", "").stdout
+      .ends_with("with no misses\n\nThe planned route is yours.\n")
+  })
+}
+
+test "a route that she couldn't run is refused, whatever the budget" with scenarios {
+  with_tool(() => {
+    for options in ["", "--budget 1"] {
+      expect run_with_route(wall, "go to cave\ngo to vault\nOBJECTIVE idol\n", options)
+        == refused("route line 2: that way to vault spends 1 bomb (you have 0)")
+      expect run_with_route(keep, keep_route.replace("bag", "bag\n\npick up bag"), options)
+        == refused("route line 5: you've already picked up bag")
+      expect run_with_route(sky, "go to east\nOBJECTIVE sun\ngo to hub\n", options)
+        == refused("the route stops with objectives left: moon")
+    }
+  })
+}
+
+test "a route that can't be read is refused" with scenarios {
+  with_tool(() => {
+    write_file("binary.route", [u8(0xff)])
+    expect run_command("crater.map --route binary.route") == refused("the route isn't UTF-8 text")
+    expect run_command("crater.map --route x") == refused(`"x": no such file or folder`)
+    expect run_with_route("", "nonsense") == refused(`the map has no "start" line`)
+    expect not run_with_route(sky, "go to \u{1b}[2J").stderr.contains("\u{1b}")
+
+    both = run_command("- --route -", input: "room a\nstart a\nfinish a")
+    expect both.exit_code == 2 and both.stdout == ""
+    expect both.stderr.contains("the map and the route can't both be read from standard input")
+  })
+}
