@@ -360,6 +360,12 @@ test "a slower route of her own is timed after the usual report" with scenarios 
         1:06.000  0:05.000  OBJECTIVE bell
         1:09.000  0:03.000  RETURN to gate
 
+        Your misses cost: clip 0:20.000, parry 0:06.000
+        Only the plan picks up: boots
+        Only you pick up: bag
+        Only the plan uses: ledge
+        Only you use: clip
+
         """,
     }
   })
