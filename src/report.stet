@@ -63,7 +63,7 @@ fn objective_name(world: World, move: Move) -> Text? {
   if world.pickups[id].is_objective { world.pickups[id].name } else { none }
 }
 
-fn move_text(world: World, move: Move) -> Text {
+pub fn move_text(world: World, move: Move) -> Text {
   match move {
     :walk(id) => "go to {world.rooms[world.passages[id].to].name}"
     :collect(id) if world.pickups[id].is_objective => "OBJECTIVE {world.pickups[id].name}"

@@ -1,6 +1,7 @@
-// Reads the runner's own route, which has a move on each line. README.md describes the format.
+// Reads and writes a route, with a move on each line. README.md describes the format.
 import ./legality { is_legal }
 import ./refusals
+import ./report
 import ./route { Route, is_timed_right, replay }
 import ./runner { Runner }
 import ./ways { Ways, quickest }
@@ -42,6 +43,28 @@ pub fn parse(world: World, text: Str) -> Route {
 
   replay(world, runner.moves)
     else fail BadRoute { line: none, message: refusals.of_stopping(world, runner) }
+}
+
+// The text may replace the only copy of her route, so it's read back before it's returned.
+pub fn write(world: World, route: Route) -> Text {
+  claim if succeeds {
+    parse(world, result) returns read_back and read_back == route
+  }
+
+  ways = Ways.new(world)
+  text = route.steps.map(step => "{move_line(world, ways, step.move)}\n").join("")
+  read_back = parse(world, text) catch _ { panic("a planned route is one that she could give") }
+  if read_back != route { panic("a saved route reads back as it was") }
+  text
+}
+
+fn move_line(world: World, ways: Ways, move: Move) -> Text {
+  printed = report.move_text(world, move)
+  :walk(id) = move else return printed
+  choices = ways.between(world.passages[id].from, world.passages[id].to)
+  if choices.size == 1 { return printed }
+  at = choices.find(id) else panic("the search gains nothing by a repeat, so no route has one")
+  "{printed} way {at + 1}"
 }
 
 type Reader {

@@ -115,3 +115,33 @@ test "a route that stops short names the objectives left, or else the finish" {
   expect refusal("{opening}go to roof\nOBJECTIVE flag", "finish yard")
     == "the route stops in roof, but the finish is yard"
 }
+
+fn rewritten(text: Str, more_map: Str = "") -> Text {
+  world = map_file.parse("{tower}\n{more_map}")
+  write(world, parse(world, text))
+}
+
+test "writes each move as it's printed, and numbers a way only where there are several" {
+  text = "go to hall way 1\nobjective chest # mine\n\ngo to roof\npick up flag\nreturn to hall\n"
+  expect rewritten("{text}pick up bell")
+    == "go to hall\npick up chest\ngo to roof way 3\nOBJECTIVE flag\nRETURN to hall\nOBJECTIVE bell\n"
+}
+
+test "a way is numbered even if she can't use the others" {
+  expect rewritten("{opening}go to roof\nOBJECTIVE flag", "passage yard -> hall 1 trick leap")
+    .starts_with("go to hall way 1\n")
+}
+
+test "odd names, and a passage from a room to itself, are read back" {
+  world = map_file.parse("""
+    room way, 2, 城
+    start way
+    passage way <-> way 1
+    passage way <-> 2 1
+    passage way -> 2 1
+    passage 2 -> 城 1
+    objective up in 城 1
+    """)
+  text = "go to way\ngo to 2 way 2\ngo to 城\nOBJECTIVE up\n"
+  expect write(world, parse(world, text)) == text
+}
