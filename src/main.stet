@@ -1,4 +1,4 @@
-// speedroute MAP [--budget STEPS] [--route FILE]
+// speedroute MAP [--budget STEPS] [--route FILE] [--save FILE]
 //
 // Reads a practice map, and prints the fastest route through it for this runner, and the tricks
 // that she'd gain most by practicing. Given her own route, it plans from that and compares the two.
@@ -22,12 +22,13 @@ data Options {
   map: cli.FileOrDash,          // the map, or - for standard input
   budget: Steps = 100_000_000,  // steps for the route search, and as many for the tricks
   route: cli.FileOrDash?,       // your own route, to time and to beat, or - for standard input
+  save: cli.File?,              // write the planned route there, in the form that --route reads
 }
   where map.path() is not none or route is none or route?.path() is not none,
     "the map and the route can't both be read from standard input"
 
 Options is cli.Cli {
-  map as "MAP", budget as "--budget STEPS", route as "--route FILE"
+  map as "MAP", budget as "--budget STEPS", route as "--route FILE", save as "--save FILE"
 }
 
 table Ending    | exit_code: u8 {
@@ -39,7 +40,8 @@ table Ending    | exit_code: u8 {
 }
 
 data NotUtf8 { input: Text }
-data Answer { text: Text, ending: Ending }
+data SavesOverMap {}
+data Answer { text: Text, ending: Ending, route: Route? = none }
 
 // The output and the exit code say what the search found, and no more.
 spec fn tells(output: [u8], exit_code: u8, outcome: Outcome) -> Bool {
@@ -52,13 +54,51 @@ spec fn tells(output: [u8], exit_code: u8, outcome: Outcome) -> Bool {
 }
 
 fn answer(options: Options) -> Answer {
-  world = map_file.parse(read_text(options.map, "map"))
-  own = options.route.map(file => route_file.parse(world, read_text(file, "route")))
-  describe(world, plan(world, options.budget, own), options.budget, own)
+  (bytes, map_stat) = read_map(options)
+
+  // A file that can't be looked up is one that can't be written, which is reported with the route.
+  if options.save is some(file) and (is_map(file, map_stat) catch _ { false }) {
+    fail SavesOverMap {}
+  }
+
+  world = map_file.parse(bytes.utf8() else fail NotUtf8 { input: "map" })
+  own = options.route.map(file => read_route(world, file))
+  told = describe(world, plan(world, options.budget, own), options.budget, own)
+
+  // It's saved first, so that a long search isn't lost to a reader that goes away.
+  if options.save is some(file) and told.route is some(route) {
+    save(file, route_file.write(world, route), map_stat) catch e {
+      _ = complain(:output_lost, "the route wasn't saved: {e.text()}")
+      return Answer { ..told, ending: :output_lost }
+    }
+  }
+
+  told
 }
 
-fn read_text(file: cli.FileOrDash, input: Str) -> Text {
-  io.reader_or_stdin(file.path()).read_all().into_text() else fail NotUtf8 { input }
+// If there's a route to save, this also says which file the map is, where that can be told.
+fn read_map(options: Options) -> (List<u8>, io.Stat?) {
+  path = options.map.path()
+  if options.save is none { return (io.reader_or_stdin(path).read_all(), none) }
+  if path is some(named) { return (io.reader(named).read_all(), io.stat(named)) }
+  redirected = io.open_stdin() else return (io.read_stdin(), none)
+  (redirected.read_all(), redirected.stat())
+}
+
+fn is_map(file: cli.File, map_stat: io.Stat?) -> Bool {
+  map = map_stat else return false
+  io.stat(file.path()) is some(found) and found.is_same_file(map)
+}
+
+fn read_route(world: World, file: cli.FileOrDash) -> Route {
+  bytes = io.reader_or_stdin(file.path()).read_all()
+  route_file.parse(world, bytes.utf8() else fail NotUtf8 { input: "route" })
+}
+
+// It looks again, since the look before the search may have failed.
+fn save(file: cli.File, text: Str, map_stat: io.Stat?) {
+  if is_map(file, map_stat) { fail io.error(file.path(), :changed) }
+  io.save(file.path(), text)
 }
 
 fn plan(world: World, steps: Steps, own: Route?) -> Outcome {
@@ -95,7 +135,7 @@ fn describe(world: World, outcome: Outcome, steps: Steps, own: Route?) -> Answer
   Plan { route, ranking } = practice.rank_tricks(world, found, steps)
   advice = report.practice_text(world, ranking, is_fastest: outcome.is_finished)
   text = verdict + report.route_text(world, route) + advice + comparison.text(world, route, own)
-  Answer { text, ending: :route_printed }
+  Answer { text, ending: :route_printed, route }
 }
 
 // Prints the message on standard error, with any control characters escaped.
@@ -129,10 +169,11 @@ fn main() -> u8 {
   claim cli.read<Options> failed _ or answer failed _ or describe returned _
 
   options = cli.read<Options>("speedroute") catch e { return cli.report(e) }
-  Answer { text, ending } = answer(options) catch e {
+  Answer { text, ending, .. } = answer(options) catch e {
     return complain(:bad_input, match e {
       io.Error(reason) => "{reason}"
       NotUtf8 { input } => "the {input} isn't UTF-8 text"
+      SavesOverMap(_) => "--save would replace the map"
       BadMap { line: some(line), message } => "line {line}: {message}"
       BadMap { line: none, message } => message
       BadRoute { line: some(line), message } => "route line {line}: {message}"

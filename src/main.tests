@@ -1,5 +1,8 @@
 // These tests run the real main on a simulated machine.
-import server/scenarios { CommandResult, run_command, start_command, write_file }
+import server/scenarios {
+  CommandResult, check_all_or_nothing, check_concurrent, main_host, read_file, run_command,
+  start_command, write_file,
+}
 import ./model { Sketch, timer }
 
 const crater: [u8] = embed "../examples/crater.map"
@@ -192,22 +195,23 @@ test "a saving by another route is hedged until no better route is left" with sc
   })
 }
 
+// On a budget of 20, the search for the route pays the first toll and runs out. The one with the
+// hop mastered keeps the coin for the second toll, and that's quicker even at 50%.
+const two_tolls = """
+  room a, b, c
+  item coin
+  trick hop 1/2
+  start a with coin
+  finish c
+  passage a -> b 1 spends coin
+  passage a -> b 0.5 trick hop miss 2
+  passage b -> c 1 spends coin
+  passage b -> c 30
+  """
+
 test "a faster route that a trick's search comes across is the one that's printed" with scenarios {
-  // The search for the route pays the first toll and runs out. The one with the hop mastered keeps
-  // the coin for the second toll, and that's quicker even at 50%.
-  map = """
-    room a, b, c
-    item coin
-    trick hop 1/2
-    start a with coin
-    finish c
-    passage a -> b 1 spends coin
-    passage a -> b 0.5 trick hop miss 2
-    passage b -> c 1 spends coin
-    passage b -> c 30
-    """
   with_tool(() => {
-    output = run_command("- --budget 20", input: map).stdout
+    output = run_command("- --budget 20", input: two_tolls).stdout
     expect output.starts_with("Best route found before the budget ran out")
     expect output.lines()[1] == "Time: 0:03.500 expected, 0:01.500 with no misses"
     expect rows_under("Trick Record", output) == ["1. hop 50% 0:02.000 about 0:02.000"]
@@ -458,5 +462,116 @@ test "a route that can't be read is refused" with scenarios {
     both = run_command("- --route -", input: "room a\nstart a\nfinish a")
     expect both.exit_code == 2 and both.stdout == ""
     expect both.stderr.contains("the map and the route can't both be read from standard input")
+  })
+}
+
+const wall_report = """
+  Fastest route
+  Time: 0:14.000 expected, 0:14.000 with no misses
+  Objectives: idol
+
+    Target     Takes  Move            Notes
+  0:09.000  0:09.000  go to cave
+  0:12.000  0:03.000  go to vault     spends 1 bomb
+  0:14.000  0:02.000  OBJECTIVE idol
+
+  """
+
+test "a saved route is read back as her own, and can be saved over" with scenarios {
+  with_tool(() => {
+    saved = "go to cave way 2\ngo to vault\nOBJECTIVE idol\n"
+    write_file("wall.map", wall)
+    expect run_command("wall.map --save best.route") == CommandResult { stdout: wall_report }
+    expect read_file("best.route") == saved
+    expect run_command("wall.map --route best.route --save best.route")
+      == CommandResult { stdout: "{wall_report}\nThe planned route is yours.\n" }
+    expect read_file("best.route") == saved
+  })
+}
+
+test "it's the planned route that's saved, and the report is the same" with scenarios {
+  with_tool(() => {
+    expect run_with_route(keep, keep_route) == run_with_route(keep, keep_route, "--save my.route")
+    expect read_file("my.route") == """
+      go to hall
+      go to tower way 2
+      OBJECTIVE bell
+      go to loft
+      pick up boots
+      go to hall
+      go to crypt way 2
+      OBJECTIVE lich
+      RETURN to gate
+
+      """
+  })
+}
+
+test "if a trick's search finds a faster route, that's the one that's saved" with scenarios {
+  with_tool(() => {
+    expect run_command("- --budget 20 --save r", input: two_tolls).exit_code == 0
+    expect read_file("r") == "go to b way 2\ngo to c way 1\n"
+  })
+}
+
+test "with no route to save, the file is untouched" with scenarios {
+  with_tool(() => {
+    write_file("r", "old")
+    for file in ["r", "new"] {
+      expect run_command("- --save {file}", input: "room a, b\nstart a\nfinish b").exit_code == 1
+      expect run_command("crater.map --route r --save {file}").exit_code == 2
+      expect run_command("crater.map --budget 1 --save {file}").exit_code == 4
+    }
+
+    expect read_file("r") == "old" and read_file("new") is none
+  })
+}
+
+test "if the route can't be saved, the report is still printed" with scenarios {
+  with_tool(() => {
+    write_file("r", "old")
+    main_host().edit_disk(disk => { disk.free_bytes = 0 })
+    expect run_command("- --save r", input: wall) == CommandResult {
+      exit_code: 3,
+      stdout: wall_report,
+      stderr: "speedroute: the route wasn't saved: \"r\": the disk is full\n",
+    }
+
+    expect read_file("r") == "old"
+  })
+}
+
+test "saving to standard output or over the map is refused" with scenarios {
+  with_tool(() => {
+    expect run_command("crater.map --save ./crater.map") == refused("--save would replace the map")
+    expect read_file("crater.map") == crater.utf8()
+    for dash in ["--save -", "--save=-"] {
+      run = run_command("crater.map {dash}")
+      expect run.exit_code == 2 and run.stdout == "" and read_file("-") is none
+    }
+  })
+}
+
+test "her route is replaced whole or not at all, whatever fails" with scenarios {
+  with_tool(() => {
+    write_file("keep.map", keep)
+    write_file("r", keep_route)
+    check_all_or_nothing("keep.map --route r --save r")
+  })
+}
+
+test "two runs can save to one file at the same time" with scenarios {
+  with_tool(() => {
+    write_file("keep.map", keep)
+    check_concurrent("keep.map --save r", "crater.map --save r")
+  })
+}
+
+test "the route is saved even if the reader goes away" with scenarios {
+  with_tool(() => {
+    process = start_command("crater.map --save r")
+    process.close_output()
+    expect process.wait_for_exit(1m) == 141
+    expect run_command("crater.map --route r").stdout.ends_with("The planned route is yours.\n")
   })
 }

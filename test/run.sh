@@ -34,6 +34,36 @@ if [ -w /dev/full ]; then
   expect_exit 3 sh -c '"$PROGRAM" map > /dev/full'
 fi
 
+# The map can't be saved over by any name.
+cp map map.before
+ln -s map soft
+ln map hard
+for name in map ./map "$PWD/map" soft hard; do
+  expect_exit 2 "$PROGRAM" map --save "$name"
+  expect_text err 'would replace the map'
+  expect_exit 2 "$PROGRAM" - --save "$name" < map
+  expect_text err 'would replace the map'
+done
+cmp map map.before
+
+# A route is saved however the map comes, and through a link.
+ln -s route link
+for command in '"$PROGRAM" map' '"$PROGRAM" - < map' 'cat map | "$PROGRAM" -'; do
+  echo old > route
+  expect_exit 0 sh -c "$command --save link"
+  echo 'go to b' | cmp - route
+done
+expect_exit 0 "$PROGRAM" map --route - --save route < route
+expect_text out 'The planned route is yours.'
+
+ln -s loop loop
+mkfifo pipe
+for name in . missing/route map/route loop pipe; do
+  expect_exit 3 "$PROGRAM" map --save "$name"
+  expect_text out 'Fastest route'
+  expect_text err "the route wasn't saved"
+done
+
 expect_exit 2 "$PROGRAM" missing
 expect_text err 'no such file or folder'
 
