@@ -575,3 +575,51 @@ test "the route is saved even if the reader goes away" with scenarios {
     expect run_command("crater.map --route r").stdout.ends_with("The planned route is yours.\n")
   })
 }
+
+type Reception = refused | stopped_short | kept | beaten
+
+// Gives a random route of her own, and saves the planned one over it.
+fn expect_the_models_comparison(seed: Int, budget: Int) -> Reception {
+  sketch = model.random_sketch(seed)
+  route = sketch.random_route(seed + 1)
+  run = run_with_route(sketch.text(), route, "--budget {budget} --save my.route")
+  saved = read_file("my.route") else panic("it was there before")
+  verdict = sketch.judge(route)
+  :timed(own) = verdict else {
+    expect run.exit_code == 2 and run.stdout == "" and saved == route
+    :refused(line) = verdict else {
+      expect run.stderr.starts_with("speedroute: the route stops ")
+      return :stopped_short
+    }
+
+    expect run.stderr.starts_with("speedroute: route line {line}: ")
+    return :refused
+  }
+
+  :timed(plan) = sketch.judge(saved) else panic("she can run a saved route")
+  expect run.exit_code == 0 and rows_under("Target Takes", run.stdout) == plan.rows
+  expect sketch.numbers_just_the_choices(saved)
+  if run.stdout.starts_with("Fastest") { expect plan.clock == sketch.fastest_time() }
+  if plan.clock >= own.clock {
+    expect plan == own and run.stdout.ends_with("\n\nThe planned route is yours.\n")
+    return :kept
+  }
+
+  hers = run.stdout.cut_text("\n\nYour route is {timer(own.clock - plan.clock)} slower\n").1
+  expect hers is some(text) and rows_under("Target Takes", text) == own.rows
+  paragraphs = (hers else "").split_text("\n\n").list()
+  expect (paragraphs.get(2) else "").lines().map(line => "{line}") == model.differences(plan, own)
+  :beaten
+}
+
+test "on random maps, her route is judged, compared and saved as the model says, on any budget"
+    with scenarios {
+  set_time_limit(120s)
+  with_tool(() => {
+    budgets = [1, 100, 300, 1_000_000]
+    receptions = List.filled_by(1_600, at => expect_the_models_comparison(at, budgets[at % 4]))
+
+    // The routes are varied enough to be worth comparing.
+    for kind in Reception.all { expect receptions.count(each => each == kind) > 100 }
+  })
+}

@@ -334,3 +334,134 @@ fn Sketch.words(self, next: Position, time: Int, action: Action) -> Text {
   listed = notes.filter(note => not note.is_empty()).map(note => note.trim()).join("; ")
   "{move} {listed}".trim().replace("1 dash", "dash").replace("1 hook", "hook")
 }
+
+// A route of her own, as far as it has been read. `rows` are its table's, with single spaces.
+pub data Run {
+  here: Position,
+  clock: Int = 0,
+  rows: List<Text> = [],
+  retries: List<Int?>,  // for each trick, none if it isn't used
+}
+
+fn Sketch.new_run(self) -> Run { Run { here: @start(), retries: @landed.map(_ => none) } }
+
+pub type Verdict = timed(Run) | refused(line: Int) | stops_short
+
+// Reads a route with no comments or blank lines.
+pub fn Sketch.judge(self, route: Str) -> Verdict {
+  var run = @new_run()
+  for at, line in route.lines() { run = @after_line(run, line) else return :refused(at + 1) }
+
+  if @is_done(run.here) { :timed(run) } else { :stops_short }
+}
+
+fn Sketch.after_line(self, before: Run, line: Str) -> Run? {
+  if @finish is none and @is_done(before.here) { return none }
+  (next, time, action) = try @meaning(before.here, line)
+  var run = Run { ..before, here: next, clock: before.clock + time }
+  run.rows.push("{timer(run.clock)} {timer(time)} {@words(next, time, action)}")
+  if @cost_of(action) is some(cost) and cost.trick is some(trick) {
+    run.retries[trick] = (run.retries[trick] else 0) + time - cost.time * 1000
+  }
+
+  run
+}
+
+// Returns none if she can't do what the line says.
+fn Sketch.meaning(self, here: Position, line: Str) -> (Position, Int, Action)? {
+  match line.words().list() {
+    ["go", "to", room] =>
+      @walks(here, number_in(room)).filter_map(walk => walk).min_by(walk => walk.1)
+    ["go", "to", room, "way", nth] => try @walks(here, number_in(room)).get((try nth.to_int()) - 1)
+    ["pick", "up", prize] | ["OBJECTIVE", prize] =>
+      @moves_from(here).first_where(move => move.2 == :collect(number_in(prize)))
+    ["RETURN", "to", room] =>
+      @moves_from(here).first_where(move => move.2 == :reload and move.0.room == number_in(room))
+    else => none
+  }
+}
+
+fn number_in(name: Str) -> Int {
+  name[1..].to_int() else panic("a name is a letter and a number")
+}
+
+// Has an entry for each door from here to that room, which is none if she can't use it.
+fn Sketch.walks(self, here: Position, to: Int) -> List<(Position, Int, Action)?> {
+  @doors
+    .filter(
+      door => (door.from, door.to) == (here.room, to)
+        or (door.is_two_way and (door.to, door.from) == (here.room, to))
+    )
+    .map(
+      door => @pay(here, door.cost)
+        .map(((paid, time)) => (@enter(paid, to), time, Action.walk(door.cost)))
+    )
+}
+
+// Each `go to` has a number exactly where several doors lead that way. The route has to be timed.
+pub fn Sketch.numbers_just_the_choices(self, route: Str) -> Bool {
+  var run = @new_run()
+  for line in route.lines() {
+    if line.words().list() is ["go", "to", room, ..]
+        and line.contains(" way ") != (@walks(run.here, number_in(room)).size > 1) {
+      return false
+    }
+
+    run = @after_line(run, line) else panic("the route is timed")
+  }
+
+  true
+}
+
+// Wanders at random, and now and then writes a line that she couldn't run.
+pub fn Sketch.random_route(self, seed: Int) -> Text {
+  var rng = random.new(seed), run = @new_run(), text = ""
+  for _ in 0..400 {
+    if @is_done(run.here) and rng.chance(0.8) { break }
+    (room, prize) = (rng.below(@reloads.size), rng.below(@prizes.size))
+    line = match rng.below(6) {
+      0 | 1 => "go to r{room}"
+      2 => "go to r{room} way {1 + rng.below(3)}"
+      3 => "pick up p{prize}"
+      4 => "OBJECTIVE p{prize}"
+      else => "RETURN to r{room}"
+    }
+
+    if @after_line(run, line) is some(next) {
+      run = next
+    } else if not rng.chance(if @is_done(run.here) { 0.5 } else { 0.003 }) {
+      continue
+    }
+
+    text.add("{line}\n")
+  }
+
+  text
+}
+
+// The lines that follow her table.
+pub fn differences(plan: Run, own: Run) -> List<Text> {
+  tricks = List.filled_by(own.retries.size, at => at)
+  misses = tricks
+    .filter_map(at => own.retries[at].map(time => (-time, at)))
+    .filter(each => each.0 < 0)
+    .sorted()
+    .map(each => "t{each.1} {timer(-each.0)}")
+  (plan_uses, she_uses) =
+    (plan.retries.map(time => time is not none), own.retries.map(time => time is not none))
+  lists: List<(Text, List<Text>)> = [
+    ("Your misses cost", misses),
+    ("Only the plan picks up", names_only_in("p", plan.here.collected, own.here.collected)),
+    ("Only you pick up", names_only_in("p", own.here.collected, plan.here.collected)),
+    ("Only the plan uses", names_only_in("t", plan_uses, she_uses)),
+    ("Only you use", names_only_in("t", she_uses, plan_uses)),
+  ]
+  lists.filter(list => not list.1.is_empty()).map(list => "{list.0}: {list.1.join(", ")}")
+}
+
+fn names_only_in(letter: Str, these: [Bool], those: [Bool]) -> List<Text> {
+  List
+    .filled_by(these.size, at => at)
+    .filter(at => these[at] and not those[at])
+    .map(at => "{letter}{at}")
+}
