@@ -21,7 +21,7 @@ type Steps = Int where 1 <= it <= 1_000_000_000_000_000
 data Options {
   map: cli.FileOrDash,          // the map, or - for standard input
   budget: Steps = 100_000_000,  // steps for the route search, and as many for the tricks
-  route: cli.FileOrDash?,       // your own route, to time and to beat, or - for standard input
+  route: cli.FileOrDash?,       // your own route, to time and to beat
   save: cli.File?,              // write the planned route there, in the form that --route reads
 }
   where map.path() is not none or route is none or route?.path() is not none,

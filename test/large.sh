@@ -16,6 +16,33 @@ awk 'BEGIN {
 expect_line '^Fastest route'
 expect_line '^Time: 1:00:00.000 expected'
 
+# It's saved and read back, and then given with a detour.
+"$PROGRAM" map --save route | cmp - out
+"$PROGRAM" map --route route --budget 1 > out
+expect_line '^The planned route is yours'
+printf 'go to r1\ngo to r0\n' | cat - route | "$PROGRAM" map --route - > out
+expect_line '^Your route is 0:00.036 slower'
+
+# A hub with 100,000 side rooms, each with an objective and two ways in. Her route visits them all.
+awk 'BEGIN {
+  print "room hub\nstart hub"
+  for (i = 0; i < 100000; i++) {
+    print "room r" i "\npassage hub <-> r" i, 2, "\npassage hub -> r" i, 1
+    print "objective o" i " in r" i, 0
+  }
+}' > map
+awk 'BEGIN {
+  for (i = 0; i < 100000; i++) print (i ? "go to hub\n" : "") "go to r" i "\nOBJECTIVE o" i
+}' > route
+"$PROGRAM" map --route route --save route --budget 1000 > out
+expect_line '^Time: 83:19:58.000 expected'
+expect_line '^The planned route is yours'
+[ "$(grep -c ' way 2$' route)" = 100000 ]
+
+# With no moves, every one of those objectives is named.
+if "$PROGRAM" map --route /dev/null 2> out; then echo "an empty route was accepted"; exit 1; fi
+expect_line 'objectives left: o0, o1, .*, o99999$'
+
 # A grid of 400 rooms, with 16 objectives on a lattice 5 rooms apart. A round trip through them takes
 # at least 16 legs of 5 seconds, and one of that length exists.
 awk 'BEGIN {
