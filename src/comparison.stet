@@ -6,8 +6,13 @@ import ./world { PickupId, TrickId, World }
 
 // Returns what follows the usual report, which is nothing if she gave no route.
 pub fn text(world: World, planned: Route, given: Route?) -> Text {
+  claim if given is none { result == "" }
+  claim if given is some(own) {
+    (own.moves() == planned.moves()) == (result == "\nThe planned route is yours.\n")
+  }
+
   own = given else return ""
-  if own == planned { return "\nThe planned route is yours.\n" }
+  if own.moves() == planned.moves() { return "\nThe planned route is yours.\n" }
   lag = times.format(own.expected_time() - planned.expected_time())
   "\nYour route is {lag} slower\n"
     + report.route_text(world, own)

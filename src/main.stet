@@ -7,10 +7,12 @@ import io
 import system
 import ./budget { Budget }
 import ./comparison
+import ./legality { is_legal }
 import ./map_file { BadMap }
+import ./optimality { time_taken }
 import ./practice { Plan }
 import ./report
-import ./route { Route, TooLong }
+import ./route { Route, TooLong, is_timed_right }
 import ./route_file { BadRoute }
 import ./search { Outcome, search }
 import ./world { World }
@@ -51,6 +53,13 @@ spec fn tells(output: [u8], exit_code: u8, outcome: Outcome) -> Bool {
     (false, true) => exit_code == 1 and output.starts_with("No route exists\n")
     (false, false) => exit_code == 4 and output.starts_with("No route found before the budget")
   }
+}
+
+// There's a planned route, and it's hers, move for move, unless it's strictly faster.
+spec fn is_hers_or_faster(planned: Route?, own: Route) -> Bool {
+  planned is some(route)
+    and ((route.moves() == own.moves() and route.expected_time() == own.expected_time())
+      or route.expected_time() < own.expected_time())
 }
 
 fn answer(options: Options) -> Answer {
@@ -104,6 +113,12 @@ fn save(file: cli.File, text: Str, map_stat: io.Stat?) {
 fn plan(world: World, steps: Steps, own: Route?) -> Outcome {
   claim before search(searched, budget) { searched == world and budget.steps_left == steps }
   claim if succeeds { last search returned outcome and result == outcome }
+  claim if succeeds
+      and own is some(hers)
+      and is_legal(world, hers.moves())
+      and hers.expected_time() == time_taken(world, hers.moves()) {
+    is_hers_or_faster(result.route, hers)
+  }
 
   var budget = Budget.new(steps)
   search(world, edit budget, known: own?.moves() else [])
@@ -111,6 +126,7 @@ fn plan(world: World, steps: Steps, own: Route?) -> Outcome {
 
 fn describe(world: World, outcome: Outcome, steps: Steps, own: Route?) -> Answer {
   claim if succeeds { tells(result.text, result.ending.exit_code, outcome) }
+  claim if succeeds and outcome.route is none { result.route is none }
 
   // The route that's printed is the search's, or a faster one that was found for a trick. The
   // advice is hedged unless the search finished.
@@ -122,6 +138,7 @@ fn describe(world: World, outcome: Outcome, steps: Steps, own: Route?) -> Answer
           + report.route_text(world, route)
           + advice
           + comparison.text(world, route, own)
+      and result.route == route
       and (route == found or practice.improves_on(world, route, found))
       and practice.is_best_found(world, route)
   }
@@ -156,16 +173,46 @@ fn main() -> u8 {
     last plan(planned) returned found and world == planned and outcome == found
   }
 
-  // Its description is all that's printed, and sets the exit code unless the output is lost.
+  // If she gave a route, it's the one that's compared. She can run it, and it's timed by the rules.
+  claim before describe(_, _, _, own) {
+    any cli.read<Options> returned options { (own is none) == (options.route is none) }
+  }
+
+  claim before describe(world, _, _, own) {
+    if own is some(hers) {
+      last read_route returned given
+        and hers == given
+        and is_legal(world, hers.moves())
+        and every step in hers.steps { is_timed_right(world, step) }
+    }
+  }
+
+  claim every describe(_, _, _, own) returned told {
+    if own is some(hers) { is_hers_or_faster(told.route, hers) }
+  }
+
+  // The only thing that's saved is the route that's printed, and not over the map.
+  claim never uses files except [files.read, io.save]
+  claim before io.save(_, saved, _) {
+    last is_map returned false and any route_file.write(_, _) returned text { saved == text.bytes }
+  }
+
+  claim before route_file.write(written_for, route) {
+    any describe(world) returned told { written_for == world and told.route == route }
+  }
+
+  // Its description is all that's printed, and sets the exit code unless the output is lost or the
+  // route can't be saved.
   claim every describe(_, outcome) returned told {
     if io.with_stdout failed _ {
       result == 3
     } else {
-      io.printed() == told.text.bytes and tells(told.text, result, outcome)
+      io.printed() == told.text.bytes
+        and if save failed _ { result == 3 } else { tells(told.text, result, outcome) }
     }
   }
 
-  claim if answer failed _ { result == 2 and io.printed() == "" }
+  claim if answer failed _ { result == 2 and io.printed() == "" and io.save never called }
   claim cli.read<Options> failed _ or answer failed _ or describe returned _
 
   options = cli.read<Options>("speedroute") catch e { return cli.report(e) }

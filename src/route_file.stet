@@ -1,5 +1,6 @@
 // Reads and writes a route, with a move on each line. README.md describes the format.
 import ./legality { is_legal }
+import ./optimality { time_taken }
 import ./refusals
 import ./report
 import ./route { Route, is_timed_right, replay }
@@ -16,6 +17,8 @@ pub fn parse(world: World, text: Str) -> Route {
   claim if succeeds {
     is_legal(world, result.moves()) and every step in result.steps { is_timed_right(world, step) }
   }
+
+  claim if succeeds { result.expected_time() == time_taken(world, result.moves()) }
 
   reader = Reader.new(world)
   var runner = Runner.at_start(world)

@@ -6,7 +6,7 @@ import ./budget { Budget, OutOfBudget }
 import ./legality { is_legal }
 import ./optimality { a_route_meets_its_time, time_taken }
 import ./route { Route, is_timed_right, max_time, replay }
-import ./sweep { Record, is_true_record, is_unbeaten, sweep }
+import ./sweep { Record, is_true_record, is_unbeaten, keeps_or_beats, sweep }
 import ./world { Move, World }
 
 // If the search finished, the route is the fastest, or there's none at all. If it didn't, the route
@@ -24,6 +24,16 @@ spec fn had_a_safe_bound(world: World) -> Bool {
 pub fn search(world: World, edit budget: Budget, known: [Move] = []) -> Outcome {
   claim if succeeds and result.route is some(route) {
     is_legal(world, route.moves()) and every step in route.steps { is_timed_right(world, step) }
+  }
+
+  // Whatever the budget, it returns the known route, move for move, or a strictly faster one.
+  claim if succeeds and is_legal(world, known) {
+    result.route is some(route)
+      and (route.moves() == known or route.expected_time() < time_taken(world, known))
+  }
+
+  claim if succeeds and result.route is some(route) {
+    route.expected_time() == time_taken(world, route.moves())
   }
 
   claim if succeeds and result.is_finished {
@@ -50,7 +60,7 @@ pub fn search(world: World, edit budget: Budget, known: [Move] = []) -> Outcome 
 
 fn sweep_until_done(world: World, edit record: Record?, edit budget: Budget) {
   proved require is_true_record(world, record)
-  claim is_true_record(world, record)
+  claim is_true_record(world, record) and keeps_or_beats(record, old record)
   claim if succeeds {
     Budget.spend never failed and (last sweep returned true or Bound.new returned none)
   }

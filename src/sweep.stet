@@ -53,6 +53,12 @@ pub spec fn is_true_record(world: World, record: Record?) -> Bool {
   is_legal(world, best.moves) and best.time == time_taken(world, best.moves)
 }
 
+// A record only ever gives way to one that's strictly faster.
+pub spec fn keeps_or_beats(record: Record?, before: Record?) -> Bool {
+  earlier = before else return true
+  record is some(best) and (best == earlier or best.time < earlier.time)
+}
+
 // No legal route is faster than the record. With no record, there's no route that can be counted.
 pub spec fn is_unbeaten(world: World, record: Record?) -> Bool {
   every rival: List<Move> {
@@ -92,7 +98,7 @@ pub fn sweep(
   edit budget: Budget,
 ) -> Bool {
   proved require atlas.is_of(world), is_true_record(world, record)
-  claim is_true_record(world, record)
+  claim is_true_record(world, record) and keeps_or_beats(record, old record)
   claim if succeeds { Budget.spend never failed }
   claim if succeeds and result and bound.is_never_too_high(world) { is_unbeaten(world, record) }
 
@@ -201,7 +207,7 @@ fn Sweep.explore(
 ) {
   proved require @is_idle(), @is_against(record)
   proved require every state in starts { state.is_real(@world, @bound, collected) }
-  claim is_true_record(@world, record)
+  claim is_true_record(@world, record) and keeps_or_beats(record, old record)
   claim if succeeds { @is_idle() and @is_against(record) }
   claim every aim: Aim {
     if succeeds and (old self).is_owed(starts, aim) { @has_dealt_with(aim.deadline) }
@@ -250,7 +256,7 @@ fn Sweep.visit(edit self, state: State, edit record: Record?, edit budget: Budge
   proved require @has_settled_by(state.time),
     every other in @queue.items() { state.time <= other.time }
   proved require @is_in_order(), state.is_real(@world, @bound, @collected), @is_against(record)
-  claim is_true_record(@world, record)
+  claim is_true_record(@world, record) and keeps_or_beats(record, old record)
   claim if succeeds { @is_in_order() and @is_against(record) }
   claim if succeeds {
     @covers_as_much_as(old self) and @covers_all_from(state.moves())
