@@ -1,6 +1,6 @@
 # speedroute
 
-Plans a speedrun route from a practice map and your own record at each trick. It orders the objectives, decides which abilities and items are worth a detour, charges each trick for the retries that you can expect, and returns you to a checkpoint where that beats walking. Then it ranks the tricks by what mastering each would save.
+Plans a speedrun route from a practice map and your own record at each trick. It orders the objectives, decides which abilities and items are worth a detour, charges each trick for the retries that you can expect, and returns you to a checkpoint where that beats walking. Then it ranks the tricks by what mastering each would save. It can also time the route that you run today, and plan from that.
 
     stet build -o tmp/speedroute
     tmp/speedroute examples/crater.map
@@ -71,8 +71,39 @@ These can follow the time of a passage, a pickup or an objective, in any order:
 
 THINGS is a list such as `dash, 2 bomb`. A TIME is `6.5`, `1:05` or `1:02:03.250`, up to 24 hours. At 3/10 you miss 7 times for each 3 landings, so the clip above is expected to take 4 + 7 × 7/3 seconds. A trick that you've never landed is kept off your route, but still ranked.
 
+## Your own route
+`--route FILE` reads a move on each line, in the words of the Move column. Comments, blank lines and spacing are as in a map. FILE can be `-` for standard input, unless the map is.
+
+| Line | Meaning |
+|-|-|
+| `go to ROOM` | Takes the passage with the least expected time of those that you can use just then, and the first in the map on a tie. |
+| `go to ROOM way N` | Takes the Nth passage from here to there, in the map's order, counting those that you can't use. |
+| `pick up NAME`, `OBJECTIVE NAME` | Either one collects a pickup or an objective. `objective` will do too. |
+| `RETURN to ROOM` | Returns to your checkpoint. `return` will do too. |
+
+Your route is checked first, outside the budget. If you couldn't run it, or it stops short, you're only told why:
+
+    speedroute: route line 2: that way to vault spends 1 bomb (you have 0)
+
+Otherwise the search starts with it as the one to beat, so you always get a route, and it's yours unless a strictly faster one is found. The usual report is followed by "The planned route is yours.", or else by how much slower yours is, its table, and whichever of these lines have anything to list:
+
+```text
+Your misses cost: clip 0:20.000, parry 0:06.000
+Only the plan picks up: boots
+Only you pick up: bag
+Only the plan uses: ledge
+Only you use: clip
+```
+
+A route to beat changes where the search spends its steps. So if the budget runs out and your route is a slow one, a run without it may find a faster plan.
+
+`--save FILE` writes the planned route in the same form, with `way N` wherever there's a choice of passages. FILE is replaced whole or left untouched, and can't be the map or `-`. It can be the `--route` file, so that each run has to beat the best so far:
+
+    tmp/speedroute examples/crater.map --budget 800 --save tmp/best.route
+    tmp/speedroute examples/crater.map --route tmp/best.route --save tmp/best.route
+
 ## The budget
-`--budget STEPS` limits the search for the route, and the searches for the tricks share as many steps again. The default of 100 million takes several seconds, and a few hundred MB. Both grow with the budget. The budget doesn't count a few passes over the map for each trick, or up to 200 replays of a route for each "wins from". That only shows on a huge map: 200 tricks on 200,000 rooms took 11 seconds, and 200 such notes on a route of 50,000 moves took 31.
+`--budget STEPS` limits the search for the route, and the searches for the tricks share as many steps again. The default of 100 million takes several seconds, and a few hundred MB. Both grow with the budget. The budget doesn't count reading your route, a few passes over the map for each trick, or up to 200 replays of a route for each "wins from". That only shows on a huge map: 200 tricks on 200,000 rooms took 11 seconds, and 200 such notes on a route of 50,000 moves took 31.
 
     tmp/speedroute examples/crater.map --budget 800
 
@@ -82,12 +113,12 @@ If the budget runs out, you get the best route that any of those searches found,
 |-|-|
 | 0 | A route was printed, whether or not it's known to be the fastest. |
 | 1 | No route exists. |
-| 2 | The map or the command line is wrong. |
-| 3 | The output couldn't be written. |
+| 2 | The map, your route or the command line is wrong. |
+| 3 | The output couldn't be written, or the route couldn't be saved. In that case the report is still printed. |
 | 4 | The budget ran out before any route was found. |
 
 ## What's proved
-**Checked on every run.** Each route that the search finds is replayed before it's used, and the program stops if the replay refuses it. The replay is proved to accept exactly the routes that keep these rules (src/legality.stet):
+**Checked on every run.** A route is read back before it's saved, and the program stops unless that gives the same moves with the same targets. Each route that the search finds is replayed before it's used, and the program stops if the replay refuses it. The replay is proved to accept exactly the routes that keep these rules (src/legality.stet):
 - A passage or a pickup is used only when you already hold what it needs, and have landed its trick before.
 - No item count goes negative.
 - Each pickup is collected at most once.
@@ -95,7 +126,10 @@ If the budget runs out, you get the best route that any of those searches found,
 
 **Proved.**
 - Each target is the sum of the moves so far: the map's times, plus the retries that your record predicts, to the nearest millisecond a move. Landing a trick more often in as many attempts never makes it cost more.
-- Unless the map is refused or the output is lost, the first line and the exit code are the ones for what the search found, on the map as it was read and with the budget that you gave. "Fastest route" and "No route exists" are printed only if that search finished, and was never refused a step by its budget.
+- Your own route, as it was read, is timed only if it keeps the rules above, and by the same times as a planned one.
+- Whatever the budget, the planned route is yours, move for move, or else is strictly faster. You're told that it's yours exactly when the moves are the same.
+- No route is saved but the one that's printed, and none is saved if your input is refused or there's no route.
+- Unless your input is refused, the output is lost or the route can't be saved, the first line and the exit code are the ones for what the search found, on the map as it was read and with the budget that you gave. "Fastest route" and "No route exists" are printed only if that search finished, and was never refused a step by its budget.
 - The printed route is no slower than any that the searches returned and that you could run today, including the searches for the tricks.
 - A saving has no "at least" or "about" only if both the search for the route and the search with that trick mastered finished. If any search didn't, the ranking begins with a warning.
 - "Wins from" is the lowest whole percentage above your record at which the other route beats the printed one.
@@ -105,9 +139,11 @@ If the budget runs out, you get the best route that any of those searches found,
 
 The search skips any position that a lower bound on the time left says is too late, and the proof supposes that this bound is never too high (src/bound.stet and src/goals.stet). Every other reason for skipping a position is proved to be safe or else to keep that pass from counting as finished.
 
-**Only tested.** The first three are compared with a plain exhaustive model, on thousands of small random maps and a few with up to 22 objectives.
+**Only tested.** The first four are compared with a plain exhaustive model, on thousands of small random maps and a few with up to 22 objectives.
 - The lower bound, from every position that you could get to.
 - The size of each saving, and that one with "at least" isn't overstated.
 - The tables as they're printed, which the model plays row by row, and that an objective that's called out of reach is.
+- Which moves your route's lines stand for, which line is refused, the comparison's times and lists, and where a saved route has `way N`.
+- The reason that's given for a refusal, that a file is recognized as the map, and that a save is all or nothing through a kill, a power cut or a failing disk.
 - Reading the map, and that the search's work is in proportion to the steps that it's charged.
-- That you get an answer at all. The proofs don't rule out a map being refused, a search that never finishes, or a crash.
+- That you get an answer at all. The proofs don't rule out a map or a route being refused, a route not being saved, a search that never finishes, or a crash.
