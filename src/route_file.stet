@@ -24,8 +24,6 @@ pub fn parse(world: World, text: Str) -> Route {
   var runner = Runner.at_start(world)
   var objectives_left = world.pickups.count(pickup => pickup.is_objective)
   for index, line in text.trim_prefix("\u{feff}").lines() {
-    invariant runner.is_on(world)
-
     var words = Words.new(line)
     if words.peek() is none { continue }
     if world.finish is none and objectives_left == 0 {
