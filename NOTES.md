@@ -1,7 +1,7 @@
 # Notes
 
 ## Open questions about the spec
-None.
+- Should her own route be timed if it takes a trick that `--without` leaves out? It's refused at that line, with exit 2. Her route could be faster than any that's left, and then no plan could keep both rule 8 and rule 10.
 
 ## Rules that must always hold
 1. I'm never sent through a passage, or to a pickup, before I hold what it needs.
@@ -13,13 +13,15 @@ None.
 7. My route is timed only if I could run it, by the same rules and times as a planned one.
 8. The planned route is never slower than mine, whatever the budget.
 9. A saved route, read back on the same map, is the same moves with the same targets.
+10. The planned route never takes a trick that I left out, whatever the budget.
+11. When I leave no trick out, every answer is as it was before there was a `--without`.
 
 ## Other rules that a user would notice
 - A missed trick costs only time, and the same time whatever came before it. Items are spent once, on the try that lands. A miss that sends her back to a checkpoint has to be written as a longer `miss` time.
 - A return to a checkpoint only moves her: pickups stay collected, and spent items stay spent.
-- How hard a trick is to learn doesn't count in its rank. One that she has never landed is ranked even if the route isn't known to be the fastest, with "about".
+- How hard a trick is to learn doesn't count in its rank. One that she has never landed, and hasn't left out, is ranked even if the route isn't known to be the fastest, with "about".
 - The budget counts steps and not time, so a map gives the same answer on every machine.
-- Of two routes with the same expected time, hers is printed if she gave one of them. Otherwise either may be, but it's always the same one for the same map, budget and `--route`.
+- Of two routes with the same expected time, hers is printed if she gave one of them. Otherwise either may be, but it's always the same one for the same map, budget, `--route` and `--without`.
 - Entering a checkpoint room always replaces her checkpoint. Until she has been in one, she can't return anywhere, not even to the start.
 - A run with a finish may pass through it before the objectives are done.
 - `needs` and `spends` are both measured against what she holds beforehand, so `needs 3 bomb spends 1 bomb` takes three bombs and not four.
@@ -27,10 +29,12 @@ None.
 - A line ends with LF or CR LF. A CR by itself is only a space, so a comment runs on past it.
 - A map needs a start, and an objective or a finish. A map of `-` is read from standard input.
 - So that times and counts can't overflow, a count is at most a billion, a record has at most a million attempts, and a map is refused if a route being tried passes 30 million years.
-- A trick that would save nothing isn't listed. If no route exists, none is ranked, but the objectives that are out of reach and the tricks that she has never landed are named.
+- A trick that would save nothing isn't listed. If no route exists, none is ranked, but the objectives that are out of reach and the tricks that she has never landed are named, apart from any that she left out.
 - Her route is refused at the first line that's malformed or that she couldn't run, and lines are counted as in a map. On a map with no finish, that includes any move after the last objective. On a map with one, she may go on, so long as she ends there.
-- The map is read before her route, so a mistake in the map is the one that's reported. Her route is refused if it isn't UTF-8, or passes 30 million years.
+- The map is read first, then the names after `--without`, and then her route, and only the first mistake is reported. Her route is refused if it isn't UTF-8, or passes 30 million years.
 - `go to ROOM` doesn't look ahead: it takes the quickest passage that she can use just then, even if that spends an item that she needs later. `way 1` is accepted where there's only one passage.
+- A passage with a trick that's left out is one that she can't use, so `go to ROOM` passes over it. `way N` still counts it, so a saved route means the same moves with or without `--without`.
+- A pass over the map costs as many steps whatever is left out, as it does with a trick that she has never landed. So a search may need a few more steps than it would with those lines deleted.
 - A two-way passage from a room to itself counts as one way.
 - A trick counts as used by a route even if she never misses it.
 - `--save` replaces the whole file, comments and all. It does so before the report is printed, so the route is kept even if the report is lost.
