@@ -1,6 +1,6 @@
 // What the runner can try in each room, and what it's expected to take. Anything with a trick that
-// she has never landed is left out.
-import ./legality { is_within_skill }
+// she can't attempt isn't listed.
+import ./legality { can_attempt }
 import ./optimality { is_never_spent, move_time }
 import ./world { ItemId, PassageId, PickupId, RoomId, Terms, World }
 
@@ -17,18 +17,18 @@ pub spec fn Exit.is_from(self, world: World, room: Int) -> Bool {
   world.passages.get(Int(@passage)) is some(passage)
     and Int(passage.from) == room
     and passage.to == @to
-    and is_within_skill(world, :walk(@passage))
+    and can_attempt(world, :walk(@passage))
     and @time == move_time(world, :walk(@passage))
 }
 
 pub spec fn Stop.is_in(self, world: World, room: Int) -> Bool {
   world.pickups.get(Int(@pickup)) is some(pickup)
     and Int(pickup.room) == room
-    and is_within_skill(world, :collect(@pickup))
+    and can_attempt(world, :collect(@pickup))
     and @time == move_time(world, :collect(@pickup))
 }
 
-// It has each passage and pickup that's within her skill, in the right room, and nothing else.
+// It has each passage and pickup that she can attempt, in the right room, and nothing else.
 pub spec fn Atlas.is_of(self, world: World) -> Bool {
   (every room, exits in @exits.items {
     every exit in exits { exit.is_from(world, room) }
@@ -49,13 +49,13 @@ pub spec fn has_every_spent_item(world: World, items: [ItemId]) -> Bool {
 
 spec fn is_exit_listed(world: World, exits: SideTable<RoomId, List<Exit>>, id: PassageId) -> Bool {
   passage = world.passages.get(Int(id)) else return true
-  not is_within_skill(world, :walk(id))
+  not can_attempt(world, :walk(id))
     or (exits.get(passage.from) is some(listed) and any exit in listed { exit.passage == id })
 }
 
 spec fn is_stop_listed(world: World, stops: SideTable<RoomId, List<Stop>>, id: PickupId) -> Bool {
   pickup = world.pickups.get(Int(id)) else return true
-  not is_within_skill(world, :collect(id))
+  not can_attempt(world, :collect(id))
     or (stops.get(pickup.room) is some(listed) and any stop in listed { stop.pickup == id })
 }
 
@@ -127,7 +127,7 @@ fn add_spent(edit items: Set<ItemId>, terms: Terms) {
   for spend in terms.spends { items.add(spend.item) }
 }
 
-// Returns none if the terms have a trick that she has never landed.
+// Returns none if the terms have a trick that she can't attempt.
 pub fn expected_time(world: World, terms: Terms) -> Size? {
   terms.time + (try world.retry_time(terms))
 }

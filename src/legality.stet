@@ -63,17 +63,19 @@ pub spec fn is_in_place(world: World, done: [Move], move: Move) -> Bool {
   }
 }
 
-// The move has no trick that she has never landed.
-pub spec fn is_within_skill(world: World, move: Move) -> Bool {
+// The move has no trick that she has never landed, or has left out.
+pub spec fn can_attempt(world: World, move: Move) -> Bool {
   terms = terms_of(world, move) else return true
   risk = terms.risk else return true
-  world.tricks.get(Int(risk.trick)) is some(trick) and trick.rate.landed > 0
+  world.tricks.get(Int(risk.trick)) is some(trick)
+    and trick.rate.landed > 0
+    and not trick.is_left_out
 }
 
 pub spec fn may_follow(world: World, done: [Move], move: Move) -> Bool {
   is_in_place(world, done, move)
     and is_equipped(world, done, move)
-    and is_within_skill(world, move)
+    and can_attempt(world, move)
     and not (move is :collect(_) and done.has(move))
 }
 

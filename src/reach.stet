@@ -5,7 +5,7 @@ part proofs/reach
 import bitset { BitSet }
 import ./atlas { Atlas }
 import ./inventory { Inventory }
-import ./legality { checkpoint_after, held, is_within_skill, may_follow, room_after, terms_of }
+import ./legality { checkpoint_after, held, can_attempt, may_follow, room_after, terms_of }
 import ./optimality { Aim, Opening, can_meet, capped, flags_after, gifts, gifts_with_one_more }
 import ./waiting { Wait, Waiting }
 import ./world { Amount, Move, PassageId, PickupId, RoomId, World }

@@ -70,8 +70,10 @@ fn whereabouts(world: World, runner: Runner) -> Text { "you're in {world.rooms[r
 fn unmet(world: World, runner: Runner, terms: Terms) -> Text {
   var parts = terms.needs.filter_map(need => shortfall(world, runner, "needs", need))
     + terms.spends.filter_map(spend => shortfall(world, runner, "spends", spend))
-  if terms.risk is some(risk) and world.tricks[risk.trick].rate.landed == 0 {
-    parts.push("takes the trick {world.tricks[risk.trick].name} (you've never landed it)")
+  if terms.risk is some(risk) and world.retry_time(terms) is none {
+    trick = world.tricks[risk.trick]
+    reason = if trick.is_left_out { "you've left it out" } else { "you've never landed it" }
+    parts.push("takes the trick {trick.name} ({reason})")
   }
 
   parts.join(" and ")

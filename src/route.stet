@@ -54,7 +54,7 @@ pub fn replay(world: World, moves: [Move]) -> Route? {
 
     if not runner.play(world, move) { return none }
     terms = world.terms(move)
-    retry_time = world.retry_time(terms) else panic("she has landed the trick of any legal move")
+    retry_time = world.retry_time(terms) else panic("she can attempt any legal move")
     clock += terms.time + retry_time
     if clock > max_time { fail TooLong {} }
     steps.push(Step { move, clean_time: terms.time, retry_time, target: clock })

@@ -1,3 +1,4 @@
+import ./left_out { leave_out }
 import ./map_file
 
 const tower = """
@@ -144,4 +145,41 @@ test "odd names, and a passage from a room to itself, are read back" {
     """)
   text = "go to way\ngo to 2 way 2\ngo to 城\nOBJECTIVE up\n"
   expect write(world, parse(world, text)) == text
+}
+
+const gap = """
+  room a, b
+  trick hop 1/1
+  trick clip 0/1
+  start a
+  finish b
+  passage a -> b 1 trick hop
+  passage a -> b 9
+  passage b -> a 1 trick clip
+  pickup gem in b 1 trick hop
+  """
+
+fn gap_without_tricks() -> World { leave_out(map_file.parse(gap), ["hop", "clip"]) }
+
+test "a way with a trick that's left out is passed over, and keeps its number" {
+  world = gap_without_tricks()
+  expect write(world, parse(world, "go to b")) == "go to b way 2\n"
+}
+
+test "a move with a trick that's left out is refused, whatever her record" {
+  world = gap_without_tricks()
+  expect parse(world, "go to b way 1") fails BadRoute {
+    line: 1,
+    message: "that way to b takes the trick hop (you've left it out)",
+  }
+
+  expect parse(world, "go to b\npick up gem") fails BadRoute {
+    line: 2,
+    message: "gem takes the trick hop (you've left it out)",
+  }
+
+  expect parse(world, "go to b\ngo to a") fails BadRoute {
+    line: 2,
+    message: "that way to a takes the trick clip (you've left it out)",
+  }
 }

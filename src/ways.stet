@@ -25,6 +25,6 @@ pub fn Ways.between(self, from: RoomId, to: RoomId) -> [PassageId] {
 // now, and the first on a tie.
 pub fn quickest(world: World, runner: Runner, ways: [PassageId]) -> PassageId? {
   ways.filter(id => runner.can_meet(world, world.passages[id].terms)).min_by(id => {
-    expected_time(world, world.passages[id].terms) else panic("she has landed its trick")
+    expected_time(world, world.passages[id].terms) else panic("she can attempt its trick")
   })
 }

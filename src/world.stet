@@ -16,7 +16,9 @@ pub data Room { name: Text, reload: Millis? = none }
 // An ability is an item with a capacity of one, which nothing spends.
 pub data Item { name: Text, capacity: Count?, is_ability: Bool }
 
-pub data Trick { name: Text, rate: Rate }
+// She can't attempt a trick that she has never landed, or one that she has left out of this run.
+pub data Trick { name: Text, rate: Rate, is_left_out: Bool = false }
+
 pub data Amount { item: ItemId, count: Count }
 
 // A trick that has to be landed, and the time that each miss costs.
@@ -51,10 +53,11 @@ pub data World {
 pub type Move = walk(PassageId) | collect(PickupId) | return_to(RoomId)
 
 // Returns the time that she can expect to lose to misses, or none if the terms have a trick that
-// she has never landed.
+// she can't attempt.
 pub fn World.retry_time(self, terms: Terms) -> Size? {
   risk = terms.risk else return 0
-  @tricks[risk.trick].rate.retry_time(risk.miss)
+  trick = @tricks[risk.trick]
+  if trick.is_left_out { none } else { trick.rate.retry_time(risk.miss) }
 }
 
 // Returns the checkpoint that she has after she enters a room.

@@ -21,9 +21,9 @@ spec fn Reach.includes(self, world: World, done: [Move]) -> Bool {
     and every id, flag in flags_after(world, done) { not flag or @pickups.items[id] }
 }
 
-// The move is within her skill, begins in a room that's reached, and leads to something that isn't.
+// She can attempt the move, and it leads from a room that's reached to something that isn't.
 spec fn Reach.is_edge(self, world: World, move: Move) -> Bool {
-  is_within_skill(world, move) and match move {
+  can_attempt(world, move) and match move {
     :walk(id) => world.passages.get(Int(id)) is some(passage)
       and @rooms.get(passage.from) == true
       and @rooms.get(passage.to) != true
