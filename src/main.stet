@@ -1,4 +1,4 @@
-// speedroute MAP [--budget STEPS] [--route FILE] [--save FILE]
+// speedroute MAP [--budget STEPS] [--route FILE] [--save FILE] [--without TRICK]...
 //
 // Reads a practice map, and prints the fastest route through it for this runner, and the tricks
 // that she'd gain most by practicing. Given her own route, it plans from that and compares the two.
@@ -7,6 +7,7 @@ import io
 import system
 import ./budget { Budget }
 import ./comparison
+import ./left_out { NoSuchTrick, is_without, leave_out }
 import ./legality { is_legal }
 import ./map_file { BadMap }
 import ./optimality { time_taken }
@@ -25,12 +26,17 @@ data Options {
   budget: Steps = 100_000_000,  // steps for the route search, and as many for the tricks
   route: cli.FileOrDash?,       // your own route, to time and to beat
   save: cli.File?,              // write the planned route there, in the form that --route reads
+  without: List<Text>,          // leave this trick out, whatever your record at it
 }
   where map.path() is not none or route is none or route?.path() is not none,
     "the map and the route can't both be read from standard input"
 
 Options is cli.Cli {
-  map as "MAP", budget as "--budget STEPS", route as "--route FILE", save as "--save FILE"
+  map as "MAP",
+  budget as "--budget STEPS",
+  route as "--route FILE",
+  save as "--save FILE",
+  without as "--without TRICK"
 }
 
 table Ending    | exit_code: u8 {
@@ -70,7 +76,8 @@ fn answer(options: Options) -> Answer {
     fail SavesOverMap {}
   }
 
-  world = map_file.parse(bytes.utf8() else fail NotUtf8 { input: "map" })
+  map = map_file.parse(bytes.utf8() else fail NotUtf8 { input: "map" })
+  world = leave_out(map, options.without)
   own = options.route.map(file => read_route(world, file))
   told = describe(world, plan(world, options.budget, own), options.budget, own)
 
@@ -134,7 +141,7 @@ fn describe(world: World, outcome: Outcome, steps: Steps, own: Route?) -> Answer
     Plan { route, ranking } = practice.rank_tricks(world, found, steps)
     advice = report.practice_text(world, ranking, is_fastest: outcome.is_finished)
     result.text
-        == "{report.verdict(outcome)}\n"
+        == "{report.verdict(outcome)}\n{report.without_text(world)}"
           + report.route_text(world, route)
           + advice
           + comparison.text(world, route, own)
@@ -143,15 +150,15 @@ fn describe(world: World, outcome: Outcome, steps: Steps, own: Route?) -> Answer
       and practice.is_best_found(world, route)
   }
 
-  verdict = "{report.verdict(outcome)}\n"
+  heading = "{report.verdict(outcome)}\n{report.without_text(world)}"
   found = outcome.route else {
-    if not outcome.is_finished { return Answer { text: verdict, ending: :out_of_budget } }
-    return Answer { text: verdict + report.obstacles_text(world), ending: :no_route }
+    if not outcome.is_finished { return Answer { text: heading, ending: :out_of_budget } }
+    return Answer { text: heading + report.obstacles_text(world), ending: :no_route }
   }
 
   Plan { route, ranking } = practice.rank_tricks(world, found, steps)
   advice = report.practice_text(world, ranking, is_fastest: outcome.is_finished)
-  text = verdict + report.route_text(world, route) + advice + comparison.text(world, route, own)
+  text = heading + report.route_text(world, route) + advice + comparison.text(world, route, own)
   Answer { text, ending: :route_printed, route }
 }
 
@@ -161,12 +168,13 @@ fn complain(ending: Ending, message: Str) -> u8 {
 }
 
 fn main() -> u8 {
-  // The route is planned once, on the map that was read and with the budget that was asked for.
+  // The route is planned once, on the map that was read, with the tricks left out and the budget
+  // that were asked for.
   claim plan.calls.size <= 1
   claim before plan(world, steps) {
-    last map_file.parse returned parsed
-      and world == parsed
-      and any cli.read<Options> returned options { steps == options.budget }
+    last map_file.parse returned parsed and any cli.read<Options> returned options {
+      is_without(world, parsed, options.without) and steps == options.budget
+    }
   }
 
   claim before describe(world, outcome) {
@@ -223,6 +231,7 @@ fn main() -> u8 {
       SavesOverMap(_) => "--save would replace the map"
       BadMap { line: some(line), message } => "line {line}: {message}"
       BadMap { line: none, message } => message
+      NoSuchTrick { name } => "--without: the map has no trick \"{name}\""
       BadRoute { line: some(line), message } => "route line {line}: {message}"
       BadRoute { line: none, message } => message
       TooLong(_) => "a route on this map takes too long to count (over 30 million years)"

@@ -32,9 +32,9 @@ pub spec fn is_best_found(world: World, route: Route) -> Bool {
   }
 }
 
-// Ranks each trick that she sometimes misses. The searches share the budget, and what one doesn't
-// use goes to the later ones. If `route` isn't the fastest, one of them may come across a route
-// that's quicker even without practice, and then that's the one to run.
+// Ranks each trick that she sometimes misses, unless it's left out. The searches share the budget,
+// and what one doesn't use goes to the later ones. If `route` isn't the fastest, one of them may
+// come across a route that's quicker even without practice, and then that's the one to run.
 pub fn rank_tricks(world: World, route: Route, steps: Size) -> Plan {
   claim if succeeds { is_best_found(world, result.route) }
   claim if succeeds {
@@ -47,10 +47,10 @@ pub fn rank_tricks(world: World, route: Route, steps: Size) -> Plan {
     }
   }
 
-  // No trick is left out, and no advice is altered on its way to the report.
+  // No other trick is passed over, and no advice is altered on its way to the report.
   claim if succeeds {
     every id, trick in world.tricks {
-      if trick.rate.landed < trick.rate.attempts {
+      if trick.rate.landed < trick.rate.attempts and not trick.is_left_out {
         any advice in result.ranking { Int(advice.trick) == id }
       }
     }
@@ -70,12 +70,13 @@ pub fn rank_tricks(world: World, route: Route, steps: Size) -> Plan {
   var tricks = List<TrickId>()
   for id: TrickId, trick in world.tricks {
     invariant every i in 0..Int(id) {
-      if world.tricks[i].rate.landed < world.tricks[i].rate.attempts {
+      if world.tricks[i].rate.landed < world.tricks[i].rate.attempts
+          and not world.tricks[i].is_left_out {
         any listed in tricks { Int(listed) == i }
       }
     }
 
-    if trick.rate.landed < trick.rate.attempts { tricks.push(id) }
+    if trick.rate.landed < trick.rate.attempts and not trick.is_left_out { tricks.push(id) }
   }
 
   var today = route, known = Frozen.of(route.moves())

@@ -20,6 +20,12 @@ pub fn verdict(outcome: Outcome) -> Str {
   }
 }
 
+// Returns the line that follows the verdict, which is nothing if no trick is left out.
+pub fn without_text(world: World) -> Text {
+  names = world.tricks.filter(trick => trick.is_left_out).map(trick => trick.name)
+  if names.is_empty() { "" } else { "Without: {names.join(", ")}\n" }
+}
+
 // Says what stands in the way, on a map that has no route.
 pub fn obstacles_text(world: World) -> Text {
   reach = Reach.new(world, Atlas.new(world))
@@ -34,7 +40,9 @@ pub fn obstacles_text(world: World) -> Text {
     "Out of reach: {missing.join(", ")}\n"
   }
 
-  unlanded = world.tricks.filter(trick => trick.rate.landed == 0).map(trick => trick.name)
+  unlanded = world.tricks
+    .filter(trick => trick.rate.landed == 0 and not trick.is_left_out)
+    .map(trick => trick.name)
   if not unlanded.is_empty() {
     text.add("Never landed, so left out: {unlanded.join(", ")}\n")
   }
