@@ -779,3 +779,114 @@ test "a name that isn't one of the map's tricks is refused" with scenarios {
     expect not run_command("crater.map --without \u{1b}[2J").stderr.contains("\u{1b}")
   })
 }
+
+const crater_route = """
+  # my run
+  go to lake
+  go to forge
+  pick up bomb-bag
+  go to lair
+  objective dragon
+  go to forge
+  go to lake
+  go to landing
+  go to shaft
+  go to vault
+  pick up idol
+  return to landing
+  """
+
+test "her route is compared with the plan that's left" with scenarios {
+  with_tool(() => {
+    write_file("my.route", crater_route)
+    run = run_command("crater.map --route my.route --without vault-clip --without lake-skip")
+    expect run == CommandResult {
+      stdout: """
+        Fastest route
+        Without: lake-skip, vault-clip
+        Time: 1:56.331 expected, 1:48.500 with no misses
+        Objectives: dragon, idol
+
+          Target     Takes  Move               Notes
+        0:06.000  0:06.000  go to shaft
+        0:12.286  0:06.286  go to armory       wall-jump at 70%, retries 0:01.286
+        0:15.286  0:03.000  pick up boots      gives dash
+        0:19.286  0:04.000  RETURN to landing
+        0:27.286  0:08.000  go to lake
+        0:34.286  0:07.000  go to forge        needs dash; checkpoint
+        0:35.786  0:01.500  pick up bomb-bag   gives 3 bomb
+        0:47.786  0:12.000  go to lair
+        1:14.331  0:26.545  OBJECTIVE dragon   quick-kill at 55%, retries 0:06.545; spends 2 bomb
+        1:20.331  0:06.000  RETURN to forge
+        1:27.331  0:07.000  go to lake         needs dash
+        1:35.331  0:08.000  go to landing      checkpoint
+        1:41.331  0:06.000  go to shaft
+        1:50.331  0:09.000  go to vault        spends 1 bomb
+        1:52.331  0:02.000  OBJECTIVE idol
+        1:56.331  0:04.000  RETURN to landing
+
+        Tricks most worth practicing
+            Trick       Record  Costs now  Mastery saves  Notes
+        1.  quick-kill     55%   0:06.545       0:06.545
+        2.  wall-jump      70%   0:01.286       0:01.286
+
+        Your route is 0:22.714 slower
+        Time: 2:19.045 expected, 2:12.500 with no misses
+        Objectives: dragon, idol
+
+          Target     Takes  Move               Notes
+        0:08.000  0:08.000  go to lake
+        0:33.000  0:25.000  go to forge        checkpoint
+        0:34.500  0:01.500  pick up bomb-bag   gives 3 bomb
+        0:46.500  0:12.000  go to lair
+        1:13.045  0:26.545  OBJECTIVE dragon   quick-kill at 55%, retries 0:06.545; spends 2 bomb
+        1:25.045  0:12.000  go to forge        checkpoint
+        1:50.045  0:25.000  go to lake
+        1:58.045  0:08.000  go to landing      checkpoint
+        2:04.045  0:06.000  go to shaft
+        2:13.045  0:09.000  go to vault        spends 1 bomb
+        2:15.045  0:02.000  OBJECTIVE idol
+        2:19.045  0:04.000  RETURN to landing
+
+        Your misses cost: quick-kill 0:06.545
+        Only the plan picks up: boots
+        Only the plan uses: wall-jump
+
+        """,
+    }
+  })
+}
+
+const ledge = """
+  room a, b
+  trick hop 1/2
+  start a
+  finish b
+  passage a -> b 1 trick hop
+  passage a -> b 9
+  """
+
+test "her route is refused if it takes a trick that's left out, and isn't saved over"
+    with scenarios {
+  with_tool(() => {
+    for budget in [1, 1_000] {
+      expect run_with_route(
+        ledge,
+        "go to b way 1",
+        "--without hop --budget {budget} --save my.route",
+      ) == refused("route line 1: that way to b takes the trick hop (you've left it out)")
+      expect read_file("my.route") == "go to b way 1"
+    }
+  })
+}
+
+test "a route that's saved with a trick left out is the same moves once it's allowed"
+    with scenarios {
+  with_tool(() => {
+    race = run_with_route(ledge, "go to b", "--without hop --save race.route").stdout
+    expect race.ends_with("0:09.000  0:09.000  go to b\n\nThe planned route is yours.\n")
+    expect read_file("race.route") == "go to b way 2\n"
+    expect run_command("my.map --route race.route").stdout
+      .contains("\nYour route is 0:07.000 slower\nTime: 0:09.000 expected")
+  })
+}
