@@ -78,8 +78,12 @@ fn rows_under(heading: Str, output: Str) -> List<Text> {
 }
 
 fn expect_the_models_answer(sketch: Sketch) {
-  run = run_command("-", input: sketch.text())
-  lines = run.stdout.lines()
+  run = run_command("-{sketch.options()}", input: sketch.text())
+  var lines = run.stdout.lines()
+  if not sketch.left_out.is_empty() {
+    expect lines.remove(1) == "Without: {sketch.left_out.map(trick => "t{trick}").join(", ")}"
+  }
+
   fastest = sketch.fastest_time() else {
     expect run.exit_code == 1 and lines[0] == "No route exists"
     for prize in 0..sketch.prizes.size {
@@ -579,10 +583,11 @@ test "the route is saved even if the reader goes away" with scenarios {
 type Reception = refused | stopped_short | kept | beaten
 
 // Gives a random route of her own, and saves the planned one over it.
-fn expect_the_models_comparison(seed: Int, budget: Int) -> Reception {
-  sketch = model.random_sketch(seed)
-  route = sketch.random_route(seed + 1)
-  run = run_with_route(sketch.text(), route, "--budget {budget} --save my.route")
+fn expect_the_models_comparison(sketch: Sketch, seed: Int, budget: Int) -> Reception {
+  // Half of the routes are written with no thought for what's left out.
+  route =
+    (if seed % 8 < 4 { sketch } else { Sketch { ..sketch, left_out: [] } }).random_route(seed + 1)
+  run = run_with_route(sketch.text(), route, "--budget {budget} --save my.route{sketch.options()}")
   saved = read_file("my.route") else panic("it was there before")
   verdict = sketch.judge(route)
   :timed(own) = verdict else {
@@ -617,7 +622,9 @@ test "on random maps, her route is judged, compared and saved as the model says,
   set_time_limit(120s)
   with_tool(() => {
     budgets = [1, 100, 300, 1_000_000]
-    receptions = List.filled_by(1_600, at => expect_the_models_comparison(at, budgets[at % 4]))
+    receptions = List.filled_by(1_600, at => {
+      expect_the_models_comparison(model.random_sketch(at), at, budgets[at % 4])
+    })
 
     // The routes are varied enough to be worth comparing.
     for kind in Reception.all { expect receptions.count(each => each == kind) > 100 }
@@ -888,5 +895,57 @@ test "a route that's saved with a trick left out is the same moves once it's all
     expect read_file("race.route") == "go to b way 2\n"
     expect run_command("my.map --route race.route").stdout
       .contains("\nYour route is 0:07.000 slower\nTime: 0:09.000 expected")
+  })
+}
+
+test "on random maps with tricks left out, the route and the savings are the model's"
+    with scenarios {
+  with_tool(() => {
+    for seed in 20_000..20_600 { expect_the_models_answer(model.random_race(seed)) }
+  })
+}
+
+test "on random maps with tricks left out, her route is judged, compared and saved as the model says"
+    with scenarios {
+  set_time_limit(120s)
+  with_tool(() => {
+    budgets = [1, 100, 300, 1_000_000]
+    receptions = List.filled_by(1_200, at => {
+      expect_the_models_comparison(model.random_race(at), at, budgets[at % 4])
+    })
+
+    for kind in Reception.all { expect receptions.count(each => each == kind) > 50 }
+  })
+}
+
+// Deletes each line that declares or takes one of the tricks. An objective is kept, in a room that
+// nothing leads to.
+fn map_without(sketch: Sketch) -> Text {
+  var text = "room nowhere\n"
+  for line in sketch.text().lines() {
+    if not sketch.left_out.any(trick => line.contains("trick t{trick} ")) {
+      text.add("{line}\n")
+    } else if line.words().list() is ["objective", name, ..] {
+      text.add("objective {name} in nowhere 0\n")
+    }
+  }
+
+  text
+}
+
+test "on random maps, the report is the one for a map that never had those tricks" with scenarios {
+  with_tool(() => {
+    var reroutes = 0
+    for seed in 30_000..30_600 {
+      sketch = model.random_race(seed)
+      run = run_command("-{sketch.options()}", input: sketch.text())
+      var lines = run.stdout.split('\n').list()
+      expect lines.remove(1).starts_with("Without: ")
+      expect CommandResult { ..run, stdout: lines.join("\n") }
+        == run_command("-", input: map_without(sketch))
+      if run.stdout.contains("wins from") { reroutes += 1 }
+    }
+
+    expect reroutes > 5
   })
 }

@@ -18,6 +18,7 @@ pub data Sketch {
   prizes: List<Prize>,
   starts_with: List<Int>,
   finish: Int?,
+  left_out: List<Int> = [],  // the tricks that are named after --without, in the map's order
 }
 
 pub fn random_sketch(seed: Int) -> Sketch {
@@ -43,6 +44,14 @@ pub fn random_sketch(seed: Int) -> Sketch {
 
   finish = if rng.chance(0.6) { some(rng.below(rooms)) } else { none }
   Sketch { reloads, landed, doors, prizes, starts_with: [0, 0, rng.below(3), 0], finish }
+}
+
+// Leaves out any one, two or three of its tricks.
+pub fn random_race(seed: Int) -> Sketch {
+  Sketch {
+    ..random_sketch(seed),
+    left_out: [0, 1, 2].filter(at => ((1 + seed % 7) >> at) % 2 == 1),
+  }
 }
 
 // A corridor where coins buy time at every door, and most at the last. She can reach a room with
@@ -154,6 +163,10 @@ pub fn Sketch.text(self) -> Text {
   }
 
   text
+}
+
+pub fn Sketch.options(self) -> Text {
+  @left_out.reversed().map(trick => " --without t{trick}").join("")
 }
 
 fn Cost.text(self) -> Text {
@@ -273,7 +286,7 @@ fn Sketch.pay(self, here: Position, cost: Cost) -> (Position, Int)? {
   }
 
   trick = cost.trick else return (paid, cost.time * 1000)
-  if @landed[trick] == 0 { return none }
+  if @landed[trick] == 0 or @left_out.has(trick) { return none }
   misses = F64(attempts) / F64(@landed[trick]) - 1.0
   retries = (misses * F64(cost.miss * 1000)).round().to_int() else panic("it's a small number")
   (paid, cost.time * 1000 + retries)
