@@ -8,7 +8,7 @@ import system
 import ./budget { Budget }
 import ./comparison
 import ./left_out { NoSuchTrick, is_without, leave_out }
-import ./legality { is_legal }
+import ./legality { is_legal, terms_of }
 import ./map_file { BadMap }
 import ./optimality { time_taken }
 import ./practice { Plan }
@@ -66,6 +66,15 @@ spec fn is_hers_or_faster(planned: Route?, own: Route) -> Bool {
   planned is some(route)
     and ((route.moves() == own.moves() and route.expected_time() == own.expected_time())
       or route.expected_time() < own.expected_time())
+}
+
+// No passage or pickup on the route takes a trick that has one of these names.
+spec fn avoids(world: World, route: Route, names: [Text]) -> Bool {
+  every step in route.steps {
+    if terms_of(world, step.move) is some(terms) and terms.risk is some(risk) {
+      world.tricks.get(Int(risk.trick)) is some(trick) and not names.has(trick.name)
+    }
+  }
 }
 
 fn answer(options: Options) -> Answer {
@@ -197,6 +206,13 @@ fn main() -> u8 {
 
   claim every describe(_, _, _, own) returned told {
     if own is some(hers) { is_hers_or_faster(told.route, hers) }
+  }
+
+  // Whatever the budget, the planned route takes no trick that's named after --without.
+  claim every cli.read<Options> returned options {
+    every describe(world) returned told {
+      if told.route is some(route) { avoids(world, route, options.without) }
+    }
   }
 
   // The only thing that's saved is the route that's printed, and not over the map.

@@ -47,6 +47,11 @@ pub fn rank_tricks(world: World, route: Route, steps: Size) -> Plan {
     }
   }
 
+  // A trick that's left out isn't ranked.
+  claim if succeeds {
+    every advice in result.ranking { world.tricks.get(Int(advice.trick))?.is_left_out == false }
+  }
+
   // No other trick is passed over, and no advice is altered on its way to the report.
   claim if succeeds {
     every id, trick in world.tricks {
