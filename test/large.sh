@@ -68,3 +68,19 @@ awk 'BEGIN {
 expect_line '^Best route found before the budget ran out'
 expect_line '^Time: 0:45.000 expected'
 if grep -qi fastest out; then echo "an unfinished search called its route the fastest"; exit 1; fi
+
+# 20,000 shortcuts in a row, each with a trick of its own, and all but the first are left out.
+awk 'BEGIN {
+  print "room r0\nstart r0"
+  for (i = 0; i < 20000; i++) {
+    print "room r" i + 1 "\ntrick t" i " 1/2"
+    print "passage r" i " -> r" i + 1, 0.1, "trick t" i "\npassage r" i " -> r" i + 1, 1
+  }
+  print "finish r20000"
+}' > map
+"$PROGRAM" map $(awk 'BEGIN { for (i = 19999; i > 0; i--) print "--without t" i }') --save route > out
+expect_line '^Fastest route'
+expect_line '^Without: t1, t2, .*, t19999$'
+expect_line '^Time: 5:33:19.200 expected'
+[ "$(grep -c ' way 2$' route)" = 19999 ]
+[ "$(grep -c '^[0-9]*\. ' out)" = 1 ]
