@@ -34,7 +34,7 @@
 - The map is read first, then the names after `--without`, and then her route, and only the first mistake is reported. Her route is refused if it isn't UTF-8, or passes 30 million years.
 - `go to ROOM` doesn't look ahead: it takes the quickest passage that she can use just then, even if that spends an item that she needs later. `way 1` is accepted where there's only one passage.
 - A passage with a trick that's left out is one that she can't use, so `go to ROOM` passes over it. `way N` still counts it, so a saved route means the same moves with or without `--without`.
-- A pass over the map costs as many steps whatever is left out, as it does with a trick that she has never landed. So a search may need a few more steps than it would with those lines deleted.
+- A pass over the map costs as many steps whatever is left out, as it does with a trick that she has never landed. So a search may need a larger budget than it would with those lines deleted.
 - A two-way passage from a room to itself counts as one way.
 - A trick counts as used by a route even if she never misses it.
 - `--save` replaces the whole file, comments and all. It does so before the report is printed, so the route is kept even if the report is lost.

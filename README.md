@@ -1,6 +1,6 @@
 # speedroute
 
-Plans a speedrun route from a practice map and your own record at each trick. It orders the objectives, decides which abilities and items are worth a detour, charges each trick for the retries that you can expect, and returns you to a checkpoint where that beats walking. Then it ranks the tricks by what mastering each would save. It can also time the route that you run today, and plan from that.
+Plans a speedrun route from a practice map and your own record at each trick. It orders the objectives, decides which abilities and items are worth a detour, charges each trick for the retries that you can expect, and returns you to a checkpoint where that beats walking. Then it ranks the tricks by what mastering each would save. It can also time the route that you run today and plan from that, or plan a race without the tricks that you name.
 
     stet build -o tmp/speedroute
     tmp/speedroute examples/crater.map
@@ -102,6 +102,26 @@ A route to beat changes where the search spends its steps. So if the budget runs
     tmp/speedroute examples/crater.map --budget 800 --save tmp/best.route
     tmp/speedroute examples/crater.map --route tmp/best.route --save tmp/best.route
 
+## Leaving tricks out
+`--without TRICK` plans as if the map had no passage or pickup that takes that trick, whatever your record at it. Give it once for each trick. A name that begins with a dash has to be written as `--without=-name`.
+
+    tmp/speedroute examples/crater.map --without wall-jump --without vault-clip
+
+```text
+Fastest route
+Without: wall-jump, vault-clip
+Time: 2:04.045 expected, 1:57.500 with no misses
+...
+```
+
+The whole report is then about the routes that are left. Those tricks aren't ranked, and the others' savings are measured without them. An objective that takes one is still required, so then no route exists. A name that isn't one of the map's tricks is refused.
+
+Your own route has to do without them too. `go to ROOM` takes the quickest passage that's left, and a line that can only mean taking one is refused:
+
+    speedroute: route line 2: that way to armory takes the trick wall-jump (you've left it out)
+
+`way N` still counts every passage on the map, so a route that you save for a race means the same moves on any other day.
+
 ## The budget
 `--budget STEPS` limits the search for the route, and the searches for the tricks share as many steps again. The default of 100 million takes several seconds, and a few hundred MB. Both grow with the budget. The budget doesn't count reading your route, a few passes over the map for each trick, or up to 200 replays of a route for each "wins from". That only shows on a huge map: 200 tricks on 200,000 rooms took 11 seconds, and 200 such notes on a route of 50,000 moves took 31.
 
@@ -119,21 +139,22 @@ If the budget runs out, you get the best route that any of those searches found,
 
 ## What's proved
 **Checked on every run.** A route is read back before it's saved, and the program stops unless that gives the same moves with the same targets. Each route that the search finds is replayed before it's used, and the program stops if the replay refuses it. The replay is proved to accept exactly the routes that keep these rules (src/legality.stet):
-- A passage or a pickup is used only when you already hold what it needs, and have landed its trick before.
+- A passage or a pickup is used only when you already hold what it needs, and its trick is one that you've landed before and haven't left out.
 - No item count goes negative.
 - Each pickup is collected at most once.
 - Each move begins where the last ended, a return goes to your latest checkpoint, and the route collects every objective and ends at the finish.
 
 **Proved.**
 - Each target is the sum of the moves so far: the map's times, plus the retries that your record predicts, to the nearest millisecond a move. Landing a trick more often in as many attempts never makes it cost more.
+- Whatever the budget, the planned route takes no trick that you named after `--without`. The map that it's planned on is the one that was read, with just those tricks left out and nothing else changed.
 - Your own route, as it was read, is timed only if it keeps the rules above, and by the same times as a planned one.
 - Whatever the budget, the planned route is yours, move for move, or else is strictly faster. You're told that it's yours exactly when the moves are the same.
 - No route is saved but the one that's printed, and none is saved if your input is refused or there's no route.
-- Unless your input is refused, the output is lost or the route can't be saved, the first line and the exit code are the ones for what the search found, on the map as it was read and with the budget that you gave. "Fastest route" and "No route exists" are printed only if that search finished, and was never refused a step by its budget.
+- Unless your input is refused, the output is lost or the route can't be saved, the first line and the exit code are the ones for what the search found, on the map as it was read, and with the budget and the `--without` that you gave. "Fastest route" and "No route exists" are printed only if that search finished, and was never refused a step by its budget.
 - The printed route is no slower than any that the searches returned and that you could run today, including the searches for the tricks.
 - A saving has no "at least" or "about" only if both the search for the route and the search with that trick mastered finished. If any search didn't, the ranking begins with a warning.
 - "Wins from" is the lowest whole percentage above your record at which the other route beats the printed one.
-- Every trick that you sometimes miss is considered, and they're ranked in order of their savings.
+- A trick that you left out isn't ranked. Every other that you sometimes miss is considered, and they're ranked in order of their savings.
 
 **Proved, given one thing that's only tested.** If the search finishes, no legal route is faster than the one that it found, and it finds none only if none exists (src/search.stet). Routes of over 30 million years aren't counted.
 
@@ -144,6 +165,8 @@ The search skips any position that a lower bound on the time left says is too la
 - The size of each saving, and that one with "at least" isn't overstated.
 - The tables as they're printed, which the model plays row by row, and that an objective that's called out of reach is.
 - Which moves your route's lines stand for, which line is refused, the comparison's times and lists, and where a saved route has `way N`.
+- The `Without` line, and that the rest of a finished search's report is the one for a map that never had those tricks.
+- That with no `--without`, the answers are the ones from before there was such an option.
 - The reason that's given for a refusal, that a file is recognized as the map, and that a save is all or nothing through a kill, a power cut or a failing disk.
 - Reading the map, and that the search's work is in proportion to the steps that it's charged.
 - That you get an answer at all. The proofs don't rule out a map or a route being refused, a route not being saved, a search that never finishes, or a crash.
