@@ -138,35 +138,43 @@ If the budget runs out, you get the best route that any of those searches found,
 | 4 | The budget ran out before any route was found. |
 
 ## What's proved
-**Checked on every run.** A route is read back before it's saved, and the program stops unless that gives the same moves with the same targets. Each route that the search finds is replayed before it's used, and the program stops if the replay refuses it. The replay is proved to accept exactly the routes that keep these rules (src/legality.stet):
+The proofs are about the map and your route as they were read, and about the route and the ranking that are worked out from them. Reading your files and printing the tables are only tested.
+
+**Checked on every run.** Each route that the search finds is replayed before it's used, and the program stops if the replay refuses it. The replay is proved to accept exactly the routes that keep these rules (src/legality.stet):
 - A passage or a pickup is used only when you already hold what it needs, and its trick is one that you've landed before and haven't left out.
 - No item count goes negative.
 - Each pickup is collected at most once.
 - Each move begins where the last ended, a return goes to your latest checkpoint, and the route collects every objective and ends at the finish.
 
+A route is also read back before it's saved, and the program stops unless that gives the same moves with the same targets.
+
 **Proved.**
 - Each target is the sum of the moves so far: the map's times, plus the retries that your record predicts, to the nearest millisecond a move. Landing a trick more often in as many attempts never makes it cost more.
-- Whatever the budget, the planned route takes no trick that you named after `--without`. The map that it's planned on is the one that was read, with just those tricks left out and nothing else changed.
-- Your own route, as it was read, is timed only if it keeps the rules above, and by the same times as a planned one.
+- The route is planned on your map and with your budget. `--without` leaves out the tricks that you name, and changes nothing else.
+- Whatever the budget, the planned route takes no trick that you left out.
+- Your own route is timed only if it keeps the rules above, and by the same times as a planned one.
 - Whatever the budget, the planned route is yours, move for move, or else is strictly faster. You're told that it's yours exactly when the moves are the same.
-- No route is saved but the one that's printed, and none is saved if your input is refused or there's no route.
-- Unless your input is refused, the output is lost or the route can't be saved, the first line and the exit code are the ones for what the search found, on the map as it was read, and with the budget and the `--without` that you gave. "Fastest route" and "No route exists" are printed only if that search finished, and was never refused a step by its budget.
-- The printed route is no slower than any that the searches returned and that you could run today, including the searches for the tricks.
+- No route is saved but the planned one, and none is saved if your input is refused or there's no route.
+- "Fastest route" and "No route exists" are printed only if the search finished within its budget.
+- The first line and the exit code say what the search found. The exceptions are exit codes 2 and 3, for input that's refused and for output that can't be written or saved.
+- If the search for a trick returns a faster route that you could run today, the planned route is at least as fast as that one.
 - A saving has no "at least" or "about" only if both the search for the route and the search with that trick mastered finished. If any search didn't, the ranking begins with a warning.
-- "Wins from" is the lowest whole percentage above your record at which the other route beats the printed one.
+- Where a note says "wins from", that's the lowest whole percentage above your record at which its other route beats the planned one. It isn't always the lowest at which the trick pays off.
 - A trick that you left out isn't ranked. Every other that you sometimes miss is considered, and they're ranked in order of their savings.
 
 **Proved, given one thing that's only tested.** If the search finishes, no legal route is faster than the one that it found, and it finds none only if none exists (src/search.stet). Routes of over 30 million years aren't counted.
 
-The search skips any position that a lower bound on the time left says is too late, and the proof supposes that this bound is never too high (src/bound.stet and src/goals.stet). Every other reason for skipping a position is proved to be safe or else to keep that pass from counting as finished.
+That one thing is the search's estimate of the time left, which it uses to skip positions that can't win. The proof supposes that the estimate is never too high (src/bound.stet and src/goals.stet). If it ever were, "Fastest route" or "No route exists" could be wrong.
 
 **Only tested.** The first four are compared with a plain exhaustive model, on thousands of small random maps and a few with up to 22 objectives.
-- The lower bound, from every position that you could get to.
+- The estimate of the time left, from every position that you could get to.
 - The size of each saving, and that one with "at least" isn't overstated.
-- The tables as they're printed, which the model plays row by row, and that an objective that's called out of reach is.
+- The tables as they're printed, and that an objective that's called out of reach really is.
 - Which moves your route's lines stand for, which line is refused, the comparison's times and lists, and where a saved route has `way N`.
+- Which tricks get a "wins from" note.
 - The `Without` line, and that the rest of a finished search's report is the one for a map that never had those tricks.
 - That with no `--without`, the answers are the ones from before there was such an option.
-- The reason that's given for a refusal, that a file is recognized as the map, and that a save is all or nothing through a kill, a power cut or a failing disk.
-- Reading the map, and that the search's work is in proportion to the steps that it's charged.
+- That `--save` recognizes the map and won't replace it. It can't recognize a map that comes through a pipe, and will save over that one.
+- That a save is all or nothing through a kill, a power cut or a failing disk.
+- Reading the map, the reason that's given for a refusal, and that the search's work is in proportion to the steps that it's charged.
 - That you get an answer at all. The proofs don't rule out a map or a route being refused, a route not being saved, a search that never finishes, or a crash.
