@@ -556,6 +556,22 @@ test "saving to standard output or over the map is refused" with scenarios {
   })
 }
 
+const pond = "# Another game\nroom shore, isle\nstart shore\npassage shore -> isle 12\n"
+  + "objective pearl in isle 3\n"
+
+fn would_replace(reason: Str = "isn't a route") -> CommandResult {
+  refused("--save would replace a file that {reason}")
+}
+
+test "another map isn't saved over, and nor is one that came through a pipe" with scenarios {
+  with_tool(() => {
+    write_file("pond.map", pond)
+    expect run_command("crater.map --save pond.map") == would_replace()
+    expect run_command("- --save pond.map", input: pond) == would_replace()
+    expect read_file("pond.map") == pond
+  })
+}
+
 test "her route is replaced whole or not at all, whatever fails" with scenarios {
   with_tool(() => {
     write_file("keep.map", keep)

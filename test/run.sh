@@ -46,6 +46,17 @@ for name in map ./map "$PWD/map" soft hard; do
 done
 cmp map map.before
 
+# Nor can it be when standard input doesn't say which file it is.
+{ echo '# A title'; cat map; } > titled
+cp titled titled.before
+for command in '{ read -r title; "$PROGRAM" - --save titled; } < titled' \
+  '"$PROGRAM" - --save titled <> titled' 'cat titled | "$PROGRAM" - --save titled'; do
+  expect_exit 2 sh -c "$command"
+  expect_text err 'would replace'
+  cmp /dev/null out
+  cmp titled titled.before
+done
+
 # A route is saved however the map comes, and through a link.
 ln -s route link
 for command in '"$PROGRAM" map' '"$PROGRAM" - < map' 'cat map | "$PROGRAM" -'; do
