@@ -1,7 +1,8 @@
 // These tests run the real main on a simulated machine.
+import random
 import server/scenarios {
-  CommandResult, check_all_or_nothing, check_concurrent, main_host, read_file, run_command,
-  start_command, write_file,
+  CommandResult, check_all_or_nothing, check_concurrent, main_host, read_file, read_file_bytes,
+  run_command, start_command, write_file,
 }
 import ./model { Sketch, timer }
 
@@ -569,6 +570,76 @@ test "another map isn't saved over, and nor is one that came through a pipe" wit
     expect run_command("crater.map --save pond.map") == would_replace()
     expect run_command("- --save pond.map", input: pond) == would_replace()
     expect read_file("pond.map") == pond
+  })
+}
+
+// Lines that a route for some map could have, and lines that none could.
+const route_lines: List<Text> = [
+  "",
+  " \t",
+  "# room a, b",
+  "go to hall",
+  "go to way",
+  "go to way way 3",
+  " go\tto 城#way",
+  "pick up bag  # slow",
+  "pick up up",
+  "objective lich",
+  "OBJECTIVE in",
+  "return to gate",
+  "RETURN to ->",
+]
+
+const other_lines: List<Text> = [
+  "Dear diary",
+  "Fastest route",
+  "0:06.000  0:06.000  go to shaft",
+  "go",
+  "go to",
+  "go hall",
+  "Go to hall",
+  "go to the shop",
+  "go to hall way",
+  "go to hall way 0",
+  "go to hall way 2 now",
+  "go to ,",
+  "go to \u{0}",
+  "pick bag",
+  "pick up milk, eggs",
+  "pick up bag way 1",
+  "objective",
+  "return 0",
+  "return to gate way 1",
+  "go to hall\rgo to gate",
+]
+
+test "a file is saved over exactly when each of its lines could be in a route" with scenarios {
+  with_tool(() => {
+    write_file("wall.map", wall)
+    strays = other_lines + keep.lines().map(line => "{line}")
+    for seed in 0..strays.size * 8 {
+      var rng = random.new(seed)
+      var lines = List.filled_by(rng.below(6), _ => route_lines[rng.below(route_lines.size)])
+      is_route = seed % 4 == 0
+      if not is_route { lines.insert(rng.below(lines.size + 1), strays[seed / 8]) }
+      text = ["", "\u{feff}"][rng.below(2)] + lines.join(["\n", "\r\n"][rng.below(2)])
+      write_file("file", text)
+      run = run_command("{["wall.map", "-"][rng.below(2)]} --save file", input: wall)
+      expect (text, run)
+        == (text, if is_route { CommandResult { stdout: wall_report } } else { would_replace() })
+      expect read_file("file")
+        == if is_route { "go to cave way 2\ngo to vault\nOBJECTIVE idol\n" } else { text }
+    }
+  })
+}
+
+test "whatever bytes follow a line that isn't a move, they're kept" (bytes: List<u8>)
+    with scenarios {
+  with_tool(() => {
+    contents = concat(["go to hall\n?", bytes])
+    write_file("file", contents)
+    expect run_command("crater.map --save file") == would_replace()
+    expect read_file_bytes("file") == contents
   })
 }
 
