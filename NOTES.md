@@ -15,6 +15,7 @@
 9. A saved route, read back on the same map, is the same moves with the same targets.
 10. The planned route never takes a trick that I left out, whatever the budget.
 11. When I leave no trick out, every answer is as it was before there was a `--without`.
+12. `--save` never replaces a file that isn't a route.
 
 ## Other rules that a user would notice
 - A missed trick costs only time, and the same time whatever came before it. Items are spent once, on the try that lands. A miss that sends her back to a checkpoint has to be written as a longer `miss` time.
@@ -38,4 +39,5 @@
 - A two-way passage from a room to itself counts as one way.
 - A trick counts as used by a route even if she never misses it.
 - `--save` replaces the whole file, comments and all. It does so before the report is printed, so the route is kept even if the report is lost.
-- The map can't be saved over by any name, whether that's a link or the file that standard input is redirected from. A map that comes through a pipe can't be recognized.
+- An empty file counts as a route, and one that isn't UTF-8 doesn't, even in a comment. A file that isn't a route is refused after any mistake in the map, `--without` or her route. But if it's recognized as the map that was read, by any name, that's reported first.
+- The file is looked at again just before it's replaced. If it's no longer a route, it's left untouched, the report is printed, and the exit code is 3.

@@ -97,7 +97,7 @@ Only you use: clip
 
 A route to beat changes where the search spends its steps. So if the budget runs out and your route is a slow one, a run without it may find a faster plan.
 
-`--save FILE` writes the planned route in the same form, with `way N` wherever there's a choice of passages. FILE is replaced whole or left untouched, and can't be the map or `-`. It can be the `--route` file, so that each run has to beat the best so far:
+`--save FILE` writes the planned route in the same form, with `way N` wherever there's a choice of passages. FILE is replaced whole or left untouched, and can't be `-`. An ordinary file that's already there is only replaced if each of its lines is blank, a comment or has the form of a move, whatever names it uses. Any other, such as a map or a file that can't be read, is refused before the search. FILE can be the `--route` file, so that each run has to beat the best so far:
 
     tmp/speedroute examples/crater.map --budget 800 --save tmp/best.route
     tmp/speedroute examples/crater.map --route tmp/best.route --save tmp/best.route
@@ -133,7 +133,7 @@ If the budget runs out, you get the best route that any of those searches found,
 |-|-|
 | 0 | A route was printed, whether or not it's known to be the fastest. |
 | 1 | No route exists. |
-| 2 | The map, your route or the command line is wrong. |
+| 2 | The map, your route or the command line is wrong, or `--save` would replace a file that isn't a route. |
 | 3 | The output couldn't be written, or the route couldn't be saved. In that case the report is still printed. |
 | 4 | The budget ran out before any route was found. |
 
@@ -155,6 +155,7 @@ A route is also read back before it's saved, and the program stops unless that g
 - Your own route is timed only if it keeps the rules above, and by the same times as a planned one.
 - Whatever the budget, the planned route is yours, move for move, or else is strictly faster. You're told that it's yours exactly when the moves are the same.
 - No route is saved but the planned one, and none is saved if your input is refused or there's no route.
+- A save only follows a look at that file which found nothing to keep. Another program could still write to it in the instant between them.
 - "Fastest route" and "No route exists" are printed only if the search finished within its budget.
 - The first line and the exit code say what the search found. The exceptions are exit codes 2 and 3, for input that's refused and for output that can't be written or saved.
 - If the search for a trick returns a faster route that you could run today, the planned route is at least as fast as that one.
@@ -174,7 +175,7 @@ That one thing is the search's estimate of the time left, which it uses to skip 
 - Which tricks get a "wins from" note.
 - The `Without` line, and that the rest of a finished search's report is the one for a map that never had those tricks.
 - That with no `--without`, the answers are the ones from before there was such an option.
-- That `--save` recognizes the map and won't replace it. It can't recognize a map that comes through a pipe, and will save over that one.
+- Which files `--save` takes for routes.
 - That a save is all or nothing through a kill, a power cut or a failing disk.
 - Reading the map, the reason that's given for a refusal, and that the search's work is in proportion to the steps that it's charged.
 - That you get an answer at all. The proofs don't rule out a map or a route being refused, a route not being saved, a search that never finishes, or a crash.

@@ -48,7 +48,11 @@ table Ending    | exit_code: u8 {
 }
 
 data NotUtf8 { input: Text }
-data SavesOverMap {}
+data NotARoute {}
+
+// What --save would destroy, such as "the map".
+data WouldReplace { what: Text }
+
 data Answer { text: Text, ending: Ending, route: Route? = none }
 
 // The output and the exit code say what the search found, and no more.
@@ -82,12 +86,16 @@ fn answer(options: Options) -> Answer {
 
   // A file that can't be looked up is one that can't be written, which is reported with the route.
   if options.save is some(file) and (is_map(file, map_stat) catch _ { false }) {
-    fail SavesOverMap {}
+    fail WouldReplace { what: "the map" }
   }
 
   map = map_file.parse(bytes.utf8() else fail NotUtf8 { input: "map" })
   world = leave_out(map, options.without)
   own = options.route.map(file => read_route(world, file))
+  if options.save is some(file) and (file_to_keep(file) catch _ { none }) is some(what) {
+    fail WouldReplace { what }
+  }
+
   told = describe(world, plan(world, options.budget, own), options.budget, own)
 
   // It's saved first, so that a long search isn't lost to a reader that goes away.
@@ -115,14 +123,33 @@ fn is_map(file: cli.File, map_stat: io.Stat?) -> Bool {
   io.stat(file.path()) is some(found) and found.is_same_file(map)
 }
 
+// Says what's there if it's an ordinary file that isn't known to be a route. It may be a large one
+// that was named by mistake, so it's only read as far as the first line that no route could have.
+fn file_to_keep(file: cli.File) -> Text? {
+  if io.stat(file.path())?.kind != :file { return none }
+  io.open(file.path()).each_line(line => {
+    if not route_file.is_route_line(line) { fail NotARoute {} }
+  }) catch e {
+    return match e {
+      NotARoute(_) => "a file that isn't a route"
+      io.Error(reason) => "a file that can't be read: {reason}"
+    }
+  }
+
+  none
+}
+
 fn read_route(world: World, file: cli.FileOrDash) -> Route {
   bytes = io.reader_or_stdin(file.path()).read_all()
   route_file.parse(world, bytes.utf8() else fail NotUtf8 { input: "route" })
 }
 
-// It looks again, since the look before the search may have failed.
+// It looks again, since the file may have changed during the search, or the look before it failed.
 fn save(file: cli.File, text: Str, map_stat: io.Stat?) {
-  if is_map(file, map_stat) { fail io.error(file.path(), :changed) }
+  if is_map(file, map_stat) or file_to_keep(file) is not none {
+    fail io.error(file.path(), :changed)
+  }
+
   io.save(file.path(), text)
 }
 
@@ -221,6 +248,11 @@ fn main() -> u8 {
     last is_map returned false and any route_file.write(_, _) returned text { saved == text.bytes }
   }
 
+  // Nor is it saved over any other file, unless the latest look at that file found a route.
+  claim before io.save(path, _, _) {
+    last file_to_keep(file) returned none and path == file.path()
+  }
+
   claim before route_file.write(written_for, route) {
     any describe(world) returned told { written_for == world and told.route == route }
   }
@@ -244,7 +276,7 @@ fn main() -> u8 {
     return complain(:bad_input, match e {
       io.Error(reason) => "{reason}"
       NotUtf8 { input } => "the {input} isn't UTF-8 text"
-      SavesOverMap(_) => "--save would replace the map"
+      WouldReplace { what } => "--save would replace {what}"
       BadMap { line: some(line), message } => "line {line}: {message}"
       BadMap { line: none, message } => message
       NoSuchTrick { name } => "--without: the map has no trick \"{name}\""

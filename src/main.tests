@@ -1,4 +1,5 @@
 // These tests run the real main on a simulated machine.
+import file_details
 import random
 import server/scenarios {
   CommandResult, check_all_or_nothing, check_concurrent, main_host, read_file, read_file_bytes,
@@ -521,20 +522,20 @@ test "if a trick's search finds a faster route, that's the one that's saved" wit
 
 test "with no route to save, the file is untouched" with scenarios {
   with_tool(() => {
-    write_file("r", "old")
+    write_file("r", "go to old")
     for file in ["r", "new"] {
       expect run_command("- --save {file}", input: "room a, b\nstart a\nfinish b").exit_code == 1
       expect run_command("crater.map --route r --save {file}").exit_code == 2
       expect run_command("crater.map --budget 1 --save {file}").exit_code == 4
     }
 
-    expect read_file("r") == "old" and read_file("new") is none
+    expect read_file("r") == "go to old" and read_file("new") is none
   })
 }
 
 test "if the route can't be saved, the report is still printed" with scenarios {
   with_tool(() => {
-    write_file("r", "old")
+    write_file("r", "go to old")
     main_host().edit_disk(disk => { disk.free_bytes = 0 })
     expect run_command("- --save r", input: wall) == CommandResult {
       exit_code: 3,
@@ -542,7 +543,7 @@ test "if the route can't be saved, the report is still printed" with scenarios {
       stderr: "speedroute: the route wasn't saved: \"r\": the disk is full\n",
     }
 
-    expect read_file("r") == "old"
+    expect read_file("r") == "go to old"
   })
 }
 
@@ -570,6 +571,37 @@ test "another map isn't saved over, and nor is one that came through a pipe" wit
     expect run_command("crater.map --save pond.map") == would_replace()
     expect run_command("- --save pond.map", input: pond) == would_replace()
     expect read_file("pond.map") == pond
+  })
+}
+
+test "a file that can't be read, or isn't text, isn't saved over" with scenarios {
+  with_tool(() => {
+    write_file("binary", concat(["# ", [u8(0xff)]]))
+    expect run_command("crater.map --save binary") == would_replace()
+
+    write_file("r", "go to old")
+    main_host().edit_disk(disk => {
+      with Fs, Disk, FileInfo, FileControl = edit disk { file_details.chmod("r", 0o200) }
+    })
+
+    expect run_command("crater.map --save r")
+      == would_replace(`can't be read: "r": access is denied`)
+    expect read_file("r") == "go to old"
+  })
+}
+
+test "a file that isn't a route is refused after the other mistakes, and before the search"
+    with scenarios {
+  with_tool(() => {
+    write_file("pond.map", pond)
+    expect run_with_route("", "", "--save pond.map") == refused(`the map has no "start" line`)
+    expect run_with_route(sky, "", "--save pond.map --without hop")
+      == refused(`--without: the map has no trick "hop"`)
+    expect run_with_route(sky, "", "--save pond.map")
+      == refused("the route stops with objectives left: sun, moon")
+    expect run_command("crater.map --budget 1 --save pond.map") == would_replace()
+    expect run_command("- --save pond.map", input: "room a, b\nstart a\nfinish b")
+      == would_replace()
   })
 }
 

@@ -68,6 +68,43 @@ fn move_line(world: World, ways: Ways, move: Move) -> Text {
   "{printed} way {at + 1}"
 }
 
+// The line is blank, a comment, or has the form of a move, whatever names it uses.
+pub fn is_route_line(line: [u8]) -> Bool {
+  var words = Words.new(line.utf8() else return false)
+  if words.peek() is none { return true }
+  skip_move(edit words) catch _ { return false }
+  words.peek() is none
+}
+
+fn skip_move(edit words: Words) {
+  verb = read_verb(edit words)
+  _ = words.name("room or pickup")
+  if verb is :walk { _ = read_way(edit words) }
+}
+
+type Verb = walk | collect | return_to
+
+fn read_verb(edit words: Words) -> Verb {
+  if words.skip("go") {
+    words.keyword("to")
+    :walk
+  } else if words.skip("pick") {
+    words.keyword("up")
+    :collect
+  } else if words.skip("OBJECTIVE") or words.skip("objective") {
+    :collect
+  } else if words.skip("RETURN") or words.skip("return") {
+    words.keyword("to")
+    :return_to
+  } else {
+    fail words.unexpected(`"go to", "pick up", "OBJECTIVE" or "RETURN to"`)
+  }
+}
+
+fn read_way(edit words: Words) -> Int? {
+  if words.skip("way") { words.count() } else { none }
+}
+
 type Reader {
   world: read World,
   ways: Ways,
@@ -83,22 +120,15 @@ fn Reader.new(world: World) -> Reader {
 }
 
 fn Reader.read_move(self, runner: Runner, edit words: Words) -> Move {
-  move: Move = if words.skip("go") {
-    words.keyword("to")
-    room = @room(edit words)
-    number: Int? = if words.skip("way") { words.count() } else { none }
-    words.end()
-    :walk(@way_to(room, number, runner))
-  } else if words.skip("pick") {
-    words.keyword("up")
-    :collect(@pickup(edit words))
-  } else if words.skip("OBJECTIVE") or words.skip("objective") {
-    :collect(@pickup(edit words))
-  } else if words.skip("RETURN") or words.skip("return") {
-    words.keyword("to")
-    :return_to(@room(edit words))
-  } else {
-    fail words.unexpected(`"go to", "pick up", "OBJECTIVE" or "RETURN to"`)
+  move: Move = match read_verb(edit words) {
+    :walk => {
+      room = @room(edit words)
+      number = read_way(edit words)
+      words.end()
+      :walk(@way_to(room, number, runner))
+    }
+    :collect => :collect(@pickup(edit words))
+    :return_to => :return_to(@room(edit words))
   }
 
   words.end()

@@ -60,12 +60,16 @@ done
 # A route is saved however the map comes, and through a link.
 ln -s route link
 for command in '"$PROGRAM" map' '"$PROGRAM" - < map' 'cat map | "$PROGRAM" -'; do
-  echo old > route
+  echo 'go to old' > route
   expect_exit 0 sh -c "$command --save link"
   echo 'go to b' | cmp - route
 done
 expect_exit 0 "$PROGRAM" map --route - --save route < route
 expect_text out 'The planned route is yours.'
+
+# A device isn't read first.
+expect_exit 0 "$PROGRAM" map --save /dev/null
+expect_exit 0 "$PROGRAM" map --save /dev/zero
 
 ln -s loop loop
 mkfifo pipe
