@@ -1068,3 +1068,57 @@ test "on random maps, the report is the one for a map that never had those trick
     expect reroutes > 5
   })
 }
+
+const bomb = """
+  room a, b, c
+  item bomb
+  start a with bomb
+  finish c
+  passage a -> b 5
+  passage a -> b 4 spends bomb
+  passage b -> c 1 spends bomb
+  passage b -> c 60
+  """
+
+const bomb_report = """
+  Fastest route
+  Time: 0:06.000 expected, 0:06.000 with no misses
+
+    Target     Takes  Move           Notes
+  0:05.000  0:05.000  go to b way 1
+  0:06.000  0:01.000  go to c        spends 1 bomb
+
+  """
+
+test "a move says which way it takes if it isn't the quickest, and is saved as before"
+    with scenarios {
+  with_tool(() => {
+    write_file(
+      "old.route",
+      "# From before I renamed the rooms\ngo to hall way 3\n\npick up bag  # slow\n"
+        + "objective lich\nRETURN to gate\n",
+    )
+    write_file("bomb.map", bomb)
+    expect run_command("bomb.map --save old.route") == CommandResult { stdout: bomb_report }
+    expect read_file("old.route") == "go to b way 1\ngo to c way 1\n"
+    expect run_command("bomb.map --route old.route")
+      == CommandResult { stdout: "{bomb_report}\nThe planned route is yours.\n" }
+  })
+}
+
+test "her own table says which way she takes too" with scenarios {
+  with_tool(() => {
+    expect run_with_route(bomb, "go to b way 1\ngo to c way 2\n") == CommandResult {
+      stdout: bomb_report + """
+
+        Your route is 0:59.000 slower
+        Time: 1:05.000 expected, 1:05.000 with no misses
+
+          Target     Takes  Move           Notes
+        0:05.000  0:05.000  go to b way 1
+        1:05.000  1:00.000  go to c way 2
+
+        """,
+    }
+  })
+}
