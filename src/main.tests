@@ -1122,3 +1122,50 @@ test "her own table says which way she takes too" with scenarios {
     }
   })
 }
+
+// Returns the Move column of the first table, as a route.
+fn move_column(output: Str) -> Text {
+  lines = output.lines()
+  top = lines.find_where(line => line.trim().starts_with("Target ")) else return ""
+  from = lines[top].find_bytes("Move") else panic("it's in the heading")
+  to = lines[top].find_bytes("Notes") else panic("it's in the heading")
+  rows = lines[top + 1..].split_where(line => line.is_empty())[0]
+  rows.map(row => "{row[from..min(to, row.size)]}\n").join("")
+}
+
+// Returns how many of the tables had to number a way.
+fn expect_each_table_to_read_back(sketch: Sketch, seed: Int) -> Int {
+  (map, options) = (sketch.text(), "--budget 20000{sketch.options()}")
+  hers = if sketch.prizes.is_empty() { "" } else { sketch.random_route(seed) }
+  tables = [
+    run_command("- {options}", input: map).stdout,
+    copy run_with_route(map, hers, options).stdout.cut_text("\nYour route is ").1 else "",
+  ]
+  for printed in tables.filter(each => each.contains("Target ")) {
+    // On this budget nothing is searched, so the first table is the one for the given route.
+    again = run_with_route(map, move_column(printed), "--budget 1{sketch.options()}")
+    expect (seed, rows_under("Target Takes", again.stdout))
+      == (seed, rows_under("Target Takes", printed))
+  }
+
+  tables.count(printed => printed.contains(" way "))
+}
+
+test "on random maps, a printed Move column reads back as the same moves with the same targets"
+    with scenarios {
+  set_time_limit(120s)
+  with_tool(() => {
+    numbered = List.filled_by(600, seed => {
+      expect_each_table_to_read_back(
+        match seed % 10 {
+          0 => model.random_toll_road(seed)
+          1..=5 => model.random_sketch(seed)
+          else => model.random_race(seed)
+        },
+        seed,
+      )
+    })
+
+    expect numbered.sum() > 60
+  })
+}

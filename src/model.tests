@@ -245,7 +245,8 @@ fn Sketch.is_done(self, position: Position) -> Bool {
   @finish is none or @finish == position.room
 }
 
-type Action = reload | walk(Cost) | collect(Int)
+// A walk and a collection hold the position of their door or prize.
+type Action = reload | walk(Int) | collect(Int)
 
 // Returns where each move leads, its time, and what she does.
 fn Sketch.moves_from(self, here: Position) -> List<(Position, Int, Action)> {
@@ -254,11 +255,11 @@ fn Sketch.moves_from(self, here: Position) -> List<(Position, Int, Action)> {
     moves.push((@enter(here, room), reload * 1000, :reload))
   }
 
-  for door in @doors {
+  for at, door in @doors {
     (paid, time) = @pay(here, door.cost) else continue
-    if door.from == here.room { moves.push((@enter(paid, door.to), time, :walk(door.cost))) }
+    if door.from == here.room { moves.push((@enter(paid, door.to), time, :walk(at))) }
     if door.to == here.room and door.is_two_way {
-      moves.push((@enter(paid, door.from), time, :walk(door.cost)))
+      moves.push((@enter(paid, door.from), time, :walk(at)))
     }
   }
 
@@ -300,7 +301,7 @@ pub fn Sketch.follow(self, rows: [Text]) -> (Int, Int)? {
   for row in rows {
     (next, time, action) = try @moves_from(here).first_where(
       ((next, time, action)) => row
-        == "{timer(clock + time)} {timer(time)} {@words(next, time, action)}"
+        == "{timer(clock + time)} {timer(time)} {@words(here, next, time, action)}"
     )
     clock += time
     clean += @cost_of(action).map(cost => cost.time * 1000) else time
@@ -322,13 +323,13 @@ pub fn timer(millis: Int) -> Text {
 fn Sketch.cost_of(self, action: Action) -> Cost? {
   match action {
     :reload => none
-    :walk(cost) => cost
+    :walk(at) => @doors[at].cost
     :collect(at) => @prizes[at].cost
   }
 }
 
 // A row's move and its notes.
-fn Sketch.words(self, next: Position, time: Int, action: Action) -> Text {
+fn Sketch.words(self, here: Position, next: Position, time: Int, action: Action) -> Text {
   cost = @cost_of(action) else return "RETURN to r{next.room}"
   var notes = List<Text>(), move = "go to r{next.room}"
   if cost.trick is some(trick) {
@@ -340,8 +341,12 @@ fn Sketch.words(self, next: Position, time: Int, action: Action) -> Text {
   if action is :collect(at) {
     move = if @prizes[at].is_objective { "OBJECTIVE p{at}" } else { "pick up p{at}" }
     notes.push(clause("gives", @prizes[at].gives))
-  } else if @reloads[next.room] is not none {
-    notes.push("checkpoint")
+  } else {
+    if @reloads[next.room] is not none { notes.push("checkpoint") }
+    if @meaning(here, move)?.2 != action {
+      way = @walks(here, next.room).find_where(walk => walk?.2 == action) else panic("it's open")
+      move.add(" way {way + 1}")
+    }
   }
 
   listed = notes.filter(note => not note.is_empty()).map(note => note.trim()).join("; ")
@@ -372,7 +377,7 @@ fn Sketch.after_line(self, before: Run, line: Str) -> Run? {
   if @finish is none and @is_done(before.here) { return none }
   (next, time, action) = try @meaning(before.here, line)
   var run = Run { ..before, here: next, clock: before.clock + time }
-  run.rows.push("{timer(run.clock)} {timer(time)} {@words(next, time, action)}")
+  run.rows.push("{timer(run.clock)} {timer(time)} {@words(before.here, next, time, action)}")
   if @cost_of(action) is some(cost) and cost.trick is some(trick) {
     run.retries[trick] = (run.retries[trick] else 0) + time - cost.time * 1000
   }
@@ -400,15 +405,17 @@ fn number_in(name: Str) -> Int {
 
 // Has an entry for each door from here to that room, which is none if she can't use it.
 fn Sketch.walks(self, here: Position, to: Int) -> List<(Position, Int, Action)?> {
-  @doors
-    .filter(
-      door => (door.from, door.to) == (here.room, to)
-        or (door.is_two_way and (door.to, door.from) == (here.room, to))
-    )
-    .map(
-      door => @pay(here, door.cost)
-        .map(((paid, time)) => (@enter(paid, to), time, Action.walk(door.cost)))
-    )
+  var walks = List<(Position, Int, Action)?>()
+  for at, door in @doors {
+    if (door.from, door.to) == (here.room, to)
+        or (door.is_two_way and (door.to, door.from) == (here.room, to)) {
+      walks.push(
+        @pay(here, door.cost).map(((paid, time)) => (@enter(paid, to), time, Action.walk(at)))
+      )
+    }
+  }
+
+  walks
 }
 
 // Each `go to` has a number exactly where several doors lead that way. The route has to be timed.
