@@ -14,8 +14,9 @@
 8. The planned route is never slower than mine, whatever the budget.
 9. A saved route, read back on the same map, is the same moves with the same targets.
 10. The planned route never takes a trick that I left out, whatever the budget.
-11. When I leave no trick out, every answer is as it was before there was a `--without`.
+11. When I leave no trick out, there being a `--without` changes no answer.
 12. `--save` never replaces a file that isn't a route.
+13. A printed Move column, given back with the same map and `--without`, is the same moves with the same targets.
 
 ## Other rules that a user would notice
 - A missed trick costs only time, and the same time whatever came before it. Items are spent once, on the try that lands. A miss that sends her back to a checkpoint has to be written as a longer `miss` time.

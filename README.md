@@ -81,6 +81,8 @@ THINGS is a list such as `dash, 2 bomb`. A TIME is `6.5`, `1:05` or `1:02:03.250
 | `pick up NAME`, `OBJECTIVE NAME` | Either one collects a pickup or an objective. `objective` will do too. |
 | `RETURN to ROOM` | Returns to your checkpoint. `return` will do too. |
 
+A table says `way N` exactly where a plain `go to ROOM` would mean a different passage just then, so you can give its Move column back as it is.
+
 Your route is checked first, outside the budget. If you couldn't run it, or it stops short, you're only told why:
 
     speedroute: route line 2: that way to vault spends 1 bomb (you have 0)
@@ -171,10 +173,11 @@ That one thing is the search's estimate of the time left, which it uses to skip 
 - The estimate of the time left, from every position that you could get to.
 - The size of each saving, and that one with "at least" isn't overstated.
 - The tables as they're printed, and that an objective that's called out of reach really is.
-- Which moves your route's lines stand for, which line is refused, the comparison's times and lists, and where a saved route has `way N`.
+- Which moves your route's lines stand for, which line is refused, the comparison's times and lists, and where a table or a saved route has `way N`.
+- That a printed Move column reads back as the same moves with the same targets.
 - Which tricks get a "wins from" note.
-- The `Without` line, and that the rest of a finished search's report is the one for a map that never had those tricks.
-- That with no `--without`, the answers are the ones from before there was such an option.
+- The `Without` line, and that the rest of a finished search's report is the one for a map that never had those tricks, apart from the numbers after `way`.
+- That with no `--without`, the option's being there changes no answer.
 - Which files `--save` takes for routes.
 - That a save is all or nothing through a kill, a power cut or a failing disk.
 - Reading the map, the reason that's given for a refusal, and that the search's work is in proportion to the steps that it's charged.

@@ -47,8 +47,8 @@ test "with nothing to list, her table is the end" {
     Your route is 1:00.000 slower
     Time: 1:00.000 expected, 1:00.000 with no misses
 
-      Target     Takes  Move     Notes
-    1:00.000  1:00.000  go to a
+      Target     Takes  Move           Notes
+    1:00.000  1:00.000  go to a way 4
 
     """
 }

@@ -391,12 +391,12 @@ test "with no budget to beat it, the planned route is hers" with scenarios {
         Time: 1:15.000 expected, 1:09.000 with no misses
         Objectives: lich, bell
 
-          Target     Takes  Move            Notes
+          Target     Takes  Move               Notes
         0:10.000  0:10.000  go to hall
-        0:14.000  0:04.000  pick up bag     gives 2 bomb
-        0:44.000  0:30.000  go to crypt
-        1:05.000  0:21.000  OBJECTIVE lich  parry at 50%, retries 0:06.000
-        1:07.000  0:02.000  go to tower     spends 1 bomb
+        0:14.000  0:04.000  pick up bag        gives 2 bomb
+        0:44.000  0:30.000  go to crypt way 1
+        1:05.000  0:21.000  OBJECTIVE lich     parry at 50%, retries 0:06.000
+        1:07.000  0:02.000  go to tower        spends 1 bomb
         1:12.000  0:05.000  OBJECTIVE bell
         1:15.000  0:03.000  RETURN to gate
 
@@ -476,9 +476,9 @@ const wall_report = """
   Time: 0:14.000 expected, 0:14.000 with no misses
   Objectives: idol
 
-    Target     Takes  Move            Notes
-  0:09.000  0:09.000  go to cave
-  0:12.000  0:03.000  go to vault     spends 1 bomb
+    Target     Takes  Move              Notes
+  0:09.000  0:09.000  go to cave way 2
+  0:12.000  0:03.000  go to vault       spends 1 bomb
   0:14.000  0:02.000  OBJECTIVE idol
 
   """
@@ -1120,6 +1120,16 @@ test "her own table says which way she takes too" with scenarios {
 
         """,
     }
+  })
+}
+
+test "a way that's left out is no reason to number another, but counts in its number"
+    with scenarios {
+  with_tool(() => {
+    map = bomb.replace("finish c", "finish c\ntrick hop 1/1\npassage a -> b 1 trick hop")
+      + "\npassage b -> c 0 trick hop"
+    expect move_column(run_command("- --without hop", input: map).stdout).words().list().join(" ")
+      == "go to b way 2 go to c"
   })
 }
 

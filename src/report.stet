@@ -4,9 +4,11 @@ import ./atlas { Atlas }
 import ./practice { Advice }
 import ./reach { Reach }
 import ./route { Route, Step }
+import ./runner { Runner }
 import ./search { Outcome }
 import ./times
-import ./world { Amount, Move, World }
+import ./ways { Ways, quickest }
+import ./world { Amount, Move, PassageId, World }
 
 pub fn verdict(outcome: Outcome) -> Str {
   claim result.starts_with("Fastest") == (outcome.is_finished and outcome.route is not none)
@@ -58,9 +60,13 @@ pub fn route_text(world: World, route: Route) -> Text {
   if route.steps.is_empty() { return text }
 
   var rows: List<List<Text>> = [["Target", "Takes", "Move", "Notes"]]
+  ways = Ways.new(world)
+  var runner = Runner.at_start(world)
   for step in route.steps {
     takes = times.format(step.clean_time + step.retry_time)
-    rows.push([times.format(step.target), takes, move_text(world, step.move), notes(world, step)])
+    move = next_move_text(world, ways, runner, step.move)
+    rows.push([times.format(step.target), takes, move, notes(world, step)])
+    if not runner.play(world, step.move) { panic("a route keeps the rules") }
   }
 
   "{text}\n{unicode.format_table(rows, [:right, :right])}"
@@ -69,6 +75,20 @@ pub fn route_text(world: World, route: Route) -> Text {
 fn objective_name(world: World, move: Move) -> Text? {
   :collect(id) = move else return none
   if world.pickups[id].is_objective { world.pickups[id].name } else { none }
+}
+
+// A walk is numbered if, in her own route, the plain words would mean another passage just now.
+fn next_move_text(world: World, ways: Ways, runner: Runner, move: Move) -> Text {
+  if move is :walk(id) and quickest(world, runner, ways.beside(world, id)) != id {
+    return numbered_walk_text(world, ways, id)
+  }
+
+  move_text(world, move)
+}
+
+pub fn numbered_walk_text(world: World, ways: Ways, id: PassageId) -> Text {
+  at = ways.beside(world, id).find(id) else panic("a repeat gains nothing, so no route has one")
+  "{move_text(world, :walk(id))} way {at + 1}"
 }
 
 pub fn move_text(world: World, move: Move) -> Text {
@@ -80,7 +100,6 @@ pub fn move_text(world: World, move: Move) -> Text {
   }
 }
 
-// These also tell apart two passages between the same rooms.
 fn notes(world: World, step: Step) -> Text {
   terms = world.terms(step.move)
   var parts = List<Text>()

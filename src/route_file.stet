@@ -60,12 +60,11 @@ pub fn write(world: World, route: Route) -> Text {
 }
 
 fn move_line(world: World, ways: Ways, move: Move) -> Text {
-  printed = report.move_text(world, move)
-  :walk(id) = move else return printed
-  choices = ways.between(world.passages[id].from, world.passages[id].to)
-  if choices.size == 1 { return printed }
-  at = choices.find(id) else panic("the search gains nothing by a repeat, so no route has one")
-  "{printed} way {at + 1}"
+  if move is :walk(id) and ways.beside(world, id).size > 1 {
+    return report.numbered_walk_text(world, ways, id)
+  }
+
+  report.move_text(world, move)
 }
 
 // The line is blank, a comment, or has the form of a move, whatever names it uses.

@@ -21,6 +21,11 @@ pub fn Ways.between(self, from: RoomId, to: RoomId) -> [PassageId] {
   @by_rooms.get((from, to)) else []
 }
 
+// Returns the ways between the same rooms as this one, including itself.
+pub fn Ways.beside(self, world: World, id: PassageId) -> [PassageId] {
+  @between(world.passages[id].from, world.passages[id].to)
+}
+
 // Of these ways out of her room, returns the one with the least expected time that she can use just
 // now, and the first on a tie.
 pub fn quickest(world: World, runner: Runner, ways: [PassageId]) -> PassageId? {
