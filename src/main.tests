@@ -250,6 +250,14 @@ test "bad input is refused with a reason" with scenarios {
   })
 }
 
+test "the help offers - only for input" with scenarios {
+  with_tool(() => {
+    help = run_command("--help").stdout
+    expect help.lines().count(line => line.contains("- for standard input")) == 2
+    expect not help.contains("output")
+  })
+}
+
 test "a route that's too long to count is refused" with scenarios {
   map = "trick t 1/1000000\nroom r0\nstart r0\n"
     + List
