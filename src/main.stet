@@ -198,6 +198,13 @@ fn describe(world: World, outcome: Outcome, steps: Steps, own: Route?) -> Answer
   Answer { text, ending: :route_printed, route }
 }
 
+// The library says that an option's dash is for input or output, but --route only reads.
+fn print_help(request: cli.Error) {
+  for line in request.help {
+    Console.print("{line}".replace("standard input or output", "standard input"))
+  }
+}
+
 // Prints the message on standard error, with any control characters escaped.
 fn complain(ending: Ending, message: Str) -> u8 {
   io.report(ending.exit_code, "speedroute: {system.unquoted_line(message)}")
@@ -271,7 +278,12 @@ fn main() -> u8 {
   claim if answer failed _ { result == 2 and io.printed() == "" and io.save never called }
   claim cli.read<Options> failed _ or answer failed _ or describe returned _
 
-  options = cli.read<Options>("speedroute") catch e { return cli.report(e) }
+  options = cli.read<Options>("speedroute", prints_help: false) catch e {
+    if e.reason is not :help { return cli.report(e) }
+    print_help(e)
+    return 0
+  }
+
   Answer { text, ending, .. } = answer(options) catch e {
     return complain(:bad_input, match e {
       io.Error(reason) => "{reason}"
