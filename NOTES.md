@@ -1,7 +1,7 @@
 # Notes
 
 ## Open questions about the spec
-- Should her own route be timed if it takes a trick that `--without` leaves out? It's refused at that line, with exit 2. Her route could be faster than any that's left, and then no plan could keep both rule 8 and rule 10.
+None.
 
 ## Rules that must always hold
 1. I'm never sent through a passage, or to a pickup, before I hold what it needs.
@@ -17,6 +17,7 @@
 11. When I leave no trick out, there being a `--without` changes no answer.
 12. `--save` never replaces a file that isn't a route.
 13. A printed Move column, given back with the same map and `--without`, is the same moves with the same targets.
+14. My route is refused at the first line that takes a trick that I left out.
 
 ## Other rules that a user would notice
 - A missed trick costs only time, and the same time whatever came before it. Items are spent once, on the try that lands. A miss that sends her back to a checkpoint has to be written as a longer `miss` time.
