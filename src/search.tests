@@ -175,3 +175,18 @@ test "a tempting way with no way back doesn't keep it from finding a route" {
 
   expect search_with(20_000, text).route?.expected_time() == 120_000
 }
+
+test "a long game with a toll gets a route that's as fast as taking every coin" {
+  set_time_limit(120s)
+  var text = "item coin\nroom r0\nstart r0\n"
+  for level in 0..60 {
+    text.add("room r{level + 1}\npassage r{level} -> r{level + 1} 30\n")
+    for time in 1..=10 {
+      text.add("pickup c{level}-{time} in r{level} {time} gives coin\n")
+    }
+  }
+
+  toll = each(1, 60, 300, 420, 599, 600)
+  outcome = search_with(3_000_000, "{text}objective gate in r60 5 spends {toll} coin")
+  expect outcome.route is some(route) and route.expected_time() <= 5_105_000
+}

@@ -69,6 +69,18 @@ expect_line '^Best route found before the budget ran out'
 expect_line '^Time: 0:45.000 expected'
 if grep -qi fastest out; then echo "an unfinished search called its route the fastest"; exit 1; fi
 
+# 60 one-way levels of ten coins, and a toll of 420. Taking every coin is a route, in 1:25:05.
+awk 'BEGIN {
+  print "item coin\nroom r0\nstart r0"
+  for (i = 0; i < 60; i++) {
+    print "room r" i + 1 "\npassage r" i " -> r" i + 1, 30
+    for (j = 1; j <= 10; j++) print "pickup c" i "-" j " in r" i, j, "gives coin"
+  }
+  print "objective gate in r60 5 spends 420 coin"
+}' > map
+"$PROGRAM" map > out
+expect_line '^Time: 1:25:05.000 expected'
+
 # 20,000 shortcuts in a row, each with a trick of its own, and all but the first are left out.
 awk 'BEGIN {
   print "room r0\nstart r0"
