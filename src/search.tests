@@ -1,3 +1,4 @@
+import random
 import ./map_file
 import ./model
 
@@ -189,4 +190,46 @@ test "a long game with a toll gets a route that's as fast as taking every coin" 
   toll = each(1, 60, 300, 420, 599, 600)
   outcome = search_with(3_000_000, "{text}objective gate in r60 5 spends {toll} coin")
   expect outcome.route is some(route) and route.expected_time() <= 5_105_000
+}
+
+// Returns a map of one-way levels, and the time that it takes to collect everything on it. Coins
+// may take longer than a level, or be in side rooms or in pits with no way out. Some doors and the
+// last objective take most of the coins so far, and the lines are in any order.
+fn long_game(seed: Int) -> (Text, Int) {
+  var rng = random.new(seed), rooms = List<Text>(), lines = List<Text>(), purse = 0, seconds = 5
+  (levels, slowest) = (20 + rng.below(30), 5 + rng.below(80))
+  for level in 0..levels {
+    rooms += ["r{level}", "side{level}", "pit{level}"]
+    (to_side, to_next) = (rng.below(60), rng.below(40))
+    lines.push("passage r{level} <-> side{level} {to_side}")
+    lines.push("passage r{level} -> pit{level} 0\npickup bait{level} in pit{level} 0 gives coin")
+    for coin in 0..1 + rng.below(8) {
+      (room, time, pile) = (["r", "side"][rng.below(2)], rng.below(slowest), 1 + rng.below(3))
+      lines.push("pickup c{level}-{coin} in {room}{level} {time} gives {pile} coin")
+      purse += pile
+      seconds += time
+    }
+
+    toll = if rng.chance(0.1) { purse - rng.below(purse / 3 + 1) } else { 0 }
+    clause = if toll > 0 { "spends {toll} coin" } else { "" }
+    lines.push("passage r{level} -> r{level + 1} {to_next} {clause}")
+    purse -= toll
+    seconds += 2 * to_side + to_next
+  }
+
+  verb = ["needs", "spends"][rng.below(2)]
+  lines.push("pickup last in r{levels} 0 gives coin")
+  lines.push("objective gate in r{levels} 5 {verb} {purse + 1 - rng.below(purse / 3 + 1)} coin")
+  rng.shuffle(edit rooms)
+  rng.shuffle(edit lines)
+  ("item coin\nroom r{levels}, {rooms.join(", ")}\nstart r0\n{lines.join("\n")}", seconds * 1000)
+}
+
+test "if collecting everything level by level is a route, one that's as fast is found" {
+  set_time_limit(120s)
+  for seed in 0..12 {
+    (text, time) = long_game(seed)
+    found = search_with(2_000_000, text).route?.expected_time()
+    expect (seed, found is some(taken) and taken <= time) == (seed, true)
+  }
 }
