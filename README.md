@@ -129,7 +129,7 @@ Your own route has to do without them too. `go to ROOM` takes the quickest passa
 
     tmp/speedroute examples/crater.map --budget 800
 
-If the budget runs out, you get the best route that any of those searches found, and it isn't called fastest. Savings that aren't certain say "at least" or "about". An "about" can be far off either way, since it's measured from a route that may be slow. In trials, a map with 80 rooms and 26 pickups finished in a tenth of a second, and one with 144 rooms and 35 pickups didn't finish. Many optional pickups cost the most.
+If the budget runs out, you get the best route that any of those searches found, and it isn't called fastest. Savings that aren't certain say "at least" or "about". An "about" can be far off either way, since it's measured from a route that may be slow. In trials, a map with 80 rooms and 26 pickups finished in a tenth of a second, and one with 144 rooms and 35 pickups didn't finish. Many optional pickups cost the most. If its first quick try finds no route, the search also tries collecting everything that it can before each point of no return. So a long game with a toll gets a route, though that one may take many more coins than you need.
 
 | Exit code | Meaning |
 |-|-|
@@ -180,5 +180,6 @@ That one thing is the search's estimate of the time left, which it uses to skip 
 - That with no `--without`, the option's being there changes no answer.
 - Which files `--save` takes for routes.
 - That a save is all or nothing through a kill, a power cut or a failing disk.
+- That a long one-way game with tolls gets a route that's as fast as collecting everything. That try also takes any shortcut or pickup that spends coins, so it can still fall short.
 - Reading the map, the reason that's given for a refusal, and that the search's work is in proportion to the steps that it's charged.
 - That you get an answer at all. The proofs don't rule out a map or a route being refused, a route not being saved, a search that never finishes, or a crash.

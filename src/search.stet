@@ -6,6 +6,7 @@ import ./budget { Budget, OutOfBudget }
 import ./legality { is_legal }
 import ./optimality { a_route_meets_its_time, time_taken }
 import ./route { Route, is_timed_right, max_time, replay }
+import ./stages { Stages }
 import ./sweep { Record, is_true_record, is_unbeaten, keeps_or_beats, sweep }
 import ./world { Move, World }
 
@@ -51,15 +52,24 @@ pub fn search(world: World, edit budget: Budget, known: [Move] = []) -> Outcome 
 
   var record =
     replay(world, known).map(route => Record { moves: known, time: route.expected_time() })
-  var is_finished = true
-  sweep_until_done(world, edit record, edit budget) catch OutOfBudget {} { is_finished = false }
+  var is_finished = true, spare: Record? = none
+  sweep_until_done(world, edit record, edit spare, edit budget) catch OutOfBudget {} {
+    is_finished = false
+    if spare is some(slow) and (record is none or record is some(best) and slow.time < best.time) {
+      record = spare
+    }
+  }
+
   best = record else return Outcome { route: none, is_finished }
   route = replay(world, best.moves) else panic("the search only makes legal moves")
   Outcome { route, is_finished }
 }
 
-fn sweep_until_done(world: World, edit record: Record?, edit budget: Budget) {
-  proved require is_true_record(world, record)
+// `spare` is for a route to fall back on if the budget runs out. It isn't made the record, since
+// the sweeps only look out for stranded states while they have none.
+fn sweep_until_done(world: World, edit record: Record?, edit spare: Record?, edit budget: Budget) {
+  proved require is_true_record(world, record), spare is none
+  claim is_true_record(world, spare)
   claim is_true_record(world, record) and keeps_or_beats(record, old record)
   claim if succeeds {
     Budget.spend never failed and (last sweep returned true or Bound.new returned none)
@@ -77,5 +87,12 @@ fn sweep_until_done(world: World, edit record: Record?, edit budget: Budget) {
   }
 
   var width = 1
-  while not sweep(world, atlas, bound, width, edit record, edit budget) { width *= 4 }
+  while not sweep(world, atlas, bound, width, edit record, edit budget) {
+    // Hurrying may have left behind what she needs, so try collecting everything on the way.
+    if width == 1 and record is none {
+      _ = sweep(world, atlas, bound, width, edit spare, edit budget, Stages.new(atlas))
+    }
+
+    width *= 4
+  }
 }

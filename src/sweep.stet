@@ -18,6 +18,7 @@ import ./optimality {
 }
 import ./reach { Reach }
 import ./route { TooLong, max_time }
+import ./stages { Stages }
 import ./world { Move, PassageId, PickupId, RoomId, Terms, World }
 
 const no_limit = Int.max_value()
@@ -42,8 +43,8 @@ type State {
   trail: Frozen<Trail>?,
 }
 
-// A state that begins a layer, with the soonest that it could lead to the end of the run.
-type Entry { collected: BitSet, state: State, best_case: Int }
+// A state that begins a layer. A full layer keeps the lowest ranks, and of those the first found.
+type Entry { collected: BitSet, state: State, rank: Int }
 
 // The fastest moves that any pass has found so far.
 pub data Record { moves: List<Move>, time: Int }
@@ -73,10 +74,11 @@ type Sweep {
   atlas: read Atlas,
   bound: read Bound,
   width: Size,
+  stages: read Stages?,
   time_to_beat: Int,
   has_dropped: Bool = false,
   next_layer: List<Entry> = [],
-  cutoff: Int = no_limit,  // A best case that's too late for the next layer, once it's full.
+  cutoff: Int = no_limit,  // A rank that's too high for the next layer, once it's full.
 
   // The rest are for the set of pickups that's being explored.
   collected: BitSet = BitSet.new(),
@@ -88,7 +90,8 @@ type Sweep {
 
 // Looks for moves that beat the record, with at most `width` states in each layer and in each room.
 // Returns whether that was enough to try everything. The record is kept even if the budget runs
-// out.
+// out. A full layer keeps the states that could end soonest, or with `stages`, those that have left
+// the least of the map behind.
 pub fn sweep(
   world: World,
   atlas: Atlas,
@@ -96,6 +99,7 @@ pub fn sweep(
   width: Size,
   edit record: Record?,
   edit budget: Budget,
+  stages: Stages? = none,
 ) -> Bool {
   proved require atlas.is_of(world), is_true_record(world, record)
   claim is_true_record(world, record) and keeps_or_beats(record, old record)
@@ -107,6 +111,7 @@ pub fn sweep(
     atlas,
     bound,
     width,
+    stages,
     time_to_beat: record?.time else no_limit,
     settled: SideTable<RoomId, List<State>>.filled(world.rooms, []),
   }
@@ -191,8 +196,8 @@ fn Sweep.trim_layer(edit self) {
   claim @has_dropped or identical(self, old self)
 
   if @next_layer.size <= @width { return }
-  @next_layer.sort_by_int(entry => entry.best_case)
-  @cutoff = @next_layer[@width].best_case
+  @next_layer.sort_by_int(entry => entry.rank)
+  @cutoff = @next_layer[@width].rank
   @next_layer.truncate(@width)
   @has_dropped = true
 }
@@ -353,7 +358,7 @@ fn Sweep.enqueue(edit self, take state: State, move: Move, edit budget: Budget) 
   claim if succeeds { @is_in_order() }
   claim if succeeds { @covers_as_much_as(old self) and @covers_all_from(done) }
 
-  if @is_outdone(state, edit budget) or @best_case(state) is none { return }
+  if @is_outdone(state, edit budget) or @rank(state) is none { return }
   state.extend_trail(move)
   @queue.push(state, is_earlier)
 }
@@ -368,7 +373,7 @@ fn Sweep.add_to_next_layer(edit self, take state: State, pickup: PickupId, edit 
   claim if succeeds { @covers_as_much_as(old self) and @covers_all_from(done) }
 
   state.todo = @bound.after_collecting(state.todo, pickup)
-  best_case = @best_case(state) else return
+  rank = @rank(state) else return
   budget.spend(steps_per_entry + @world.items.size)
   var collected = copy @collected
   collected.add(Int(pickup))
@@ -378,13 +383,13 @@ fn Sweep.add_to_next_layer(edit self, take state: State, pickup: PickupId, edit 
   is_wary = @width > 1 and @time_to_beat == no_limit
   if is_wary and @is_stranded(collected, state, edit budget) { return }
   state.extend_trail(:collect(pickup))
-  @next_layer.push(Entry { collected, state, best_case })
+  @next_layer.push(Entry { collected, state, rank })
   if @next_layer.size >= 2 * @width { @trim_layer() }
 }
 
-// Returns the soonest that a run through this state could end, or none if that's too late to
-// matter.
-fn Sweep.best_case(self, state: State) -> Int? {
+// Returns the state's stage, or else the soonest that a run through it could end. It's none if the
+// state can't beat the record, or would be dropped.
+fn Sweep.rank(self, state: State) -> Int? {
   claim every done: Opening {
     if result is none
         and @has_real_layer()
@@ -395,7 +400,8 @@ fn Sweep.best_case(self, state: State) -> Int? {
   }
 
   time = state.time + (try @bound.time_left(state.todo, state.room, state.checkpoint))
-  if time < min(@time_to_beat, @cutoff) { time } else { none }
+  rank = if @stages is some(stages) { stages.of(state.room) } else { time }
+  if time < @time_to_beat and rank < @cutoff { rank } else { none }
 }
 
 // An objective or the finish is out of reach from here, even if she never spent anything again.
