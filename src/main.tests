@@ -1187,3 +1187,23 @@ test "on random maps, a printed Move column reads back as the same moves with th
     expect numbered.sum() > 60
   })
 }
+
+// Returns the first row of the ranking, on a map with these passages from a to b.
+fn top_advice(trick: Str, passages: [Text]) -> Text {
+  ways = passages.map(each => "passage a -> b {each}\n").join("")
+  output = run_command("-", input: "room a, b\ntrick {trick}\nstart a\nfinish b\n{ways}").stdout
+  rows_under("Trick Record", output)[0]
+}
+
+test "a trick wins from where any route does, and not just the one that's best once it's mastered"
+    with scenarios {
+  with_tool(() => {
+    expect top_advice("t 0/5", ["60", "10 trick t miss 200", "11 trick t miss 1"])
+      == "1. t 0% 0:00.000 0:50.000 by another route, which wins from 3%"
+    expect top_advice("dive 1/2", [
+      "20 trick dive miss 2",
+      "14 trick dive miss 100",
+      "15 trick dive miss 30",
+    ]) == "1. dive 50% 0:02.000 0:08.000 by another route, which wins from 85%"
+  })
+}
