@@ -18,7 +18,8 @@ pub data Sketch {
   prizes: List<Prize>,
   starts_with: List<Int>,
   finish: Int?,
-  left_out: List<Int> = [],  // the tricks that are named after --without, in the map's order
+  left_out: List<Int> = [],       // the tricks that are named after --without, in the map's order
+  practiced: (Int, Int)? = none,  // a trick, and a percentage to use in place of its record
 }
 
 pub fn random_sketch(seed: Int) -> Sketch {
@@ -120,6 +121,35 @@ pub fn random_quest(seed: Int) -> Sketch {
 
   finish = if rng.chance(0.5) { some(rng.below(rooms)) } else { none }
   Sketch { reloads, landed: [], doors, prizes, starts_with: coins(0), finish }
+}
+
+// A few rooms with many ways forward, most of which take one trick. Different routes win at
+// different percentages, and some tie but for how their retries are rounded.
+pub fn random_ledges(seed: Int) -> Sketch {
+  var rng = random.new(seed)
+  last = 2 + rng.below(2)
+  doors = List.filled_by(last + 4 + rng.below(8), at => {
+    from = if at < last { at } else { rng.below(last) }
+    to = if at < last { at + 1 } else { from + 1 + rng.below(last - from) }
+    (pace, miss) =
+      [(8, 0), (2, 1), (2, 1), (1, 4), (0, 40)][if at < last { 0 } else { rng.below(5) }]
+    cost = Cost {
+      ..priced(pace * (to - from) + rng.below(2), 0),
+      trick: if miss > 0 { some(0) } else { none },
+      miss: miss * (to - from),
+    }
+
+    Door { from, to, is_two_way: false, cost }
+  })
+
+  Sketch {
+    reloads: List.filled(last + 1, none),
+    landed: [rng.below(4)],
+    doors,
+    prizes: [],
+    starts_with: coins(0),
+    finish: last,
+  }
 }
 
 fn coins(count: Int) -> List<Int> { [0, 0, 0, count] }
@@ -287,8 +317,13 @@ fn Sketch.pay(self, here: Position, cost: Cost) -> (Position, Int)? {
   }
 
   trick = cost.trick else return (paid, cost.time * 1000)
-  if @landed[trick] == 0 or @left_out.has(trick) { return none }
-  misses = F64(attempts) / F64(@landed[trick]) - 1.0
+  (landed, tries) = match @practiced {
+    some((which, percent)) if which == trick => (percent, 100)
+    else => (@landed[trick], attempts)
+  }
+
+  if landed == 0 or @left_out.has(trick) { return none }
+  misses = F64(tries) / F64(landed) - 1.0
   retries = (misses * F64(cost.miss * 1000)).round().to_int() else panic("it's a small number")
   (paid, cost.time * 1000 + retries)
 }
@@ -416,6 +451,16 @@ fn Sketch.walks(self, here: Position, to: Int) -> List<(Position, Int, Action)?>
   }
 
   walks
+}
+
+// Returns the whole percentages above her record at which some route beats this saved one.
+pub fn Sketch.winning_percents(self, trick: Int, saved: Str) -> List<Int> {
+  List.filled_by(101, percent => percent).filter(percent => {
+    if percent * attempts <= @landed[trick] * 100 { return false }
+    practiced = Sketch { ..self, practiced: (trick, percent) }
+    :timed(plan) = practiced.judge(saved) else panic("practice closes no way")
+    practiced.fastest_time() is some(time) and time < plan.clock
+  })
 }
 
 // Each `go to` has a number exactly where several doors lead that way. The route has to be timed.
