@@ -18,6 +18,7 @@ None.
 12. `--save` never replaces a file that isn't a route.
 13. A printed Move column, given back with the same map and `--without`, is the same moves with the same targets.
 14. My route is refused at the first line that takes a trick that I left out.
+15. Unless it says "or less", no route beats the planned one at a whole percentage between my record and the "wins from".
 
 ## Other rules that a user would notice
 - A missed trick costs only time, and the same time whatever came before it. Items are spent once, on the try that lands. A miss that sends her back to a checkpoint has to be written as a longer `miss` time.
@@ -39,6 +40,7 @@ None.
 - A passage with a trick that's left out is one that she can't use, so `go to ROOM` passes over it. `way N` still counts it, so a saved route means the same moves with or without `--without`.
 - A pass over the map costs as many steps whatever is left out, as it does with a trick that she has never landed. So a search may need a larger budget than it would with those lines deleted.
 - A two-way passage from a room to itself counts as one way.
+- A route wins even by a millisecond, which may only come from how its retries are rounded. So one can win at a "wins from", and none at the next percentage.
 - A trick counts as used by a route even if she never misses it.
 - `--save` replaces the whole file, comments and all. It does so before the report is printed, so the route is kept even if the report is lost.
 - An empty file counts as a route, and one that isn't UTF-8 doesn't, even in a comment. A file that isn't a route is refused after any mistake in the map, `--without` or her route. But if it's recognized as the map that was read, by any name, that's reported first.

@@ -25,7 +25,7 @@ Tricks most worth practicing
 3.  wall-jump      70%   0:01.286       0:01.286
 ```
 
-*Target* is what your timer should show at the end of a move, with average luck. *Mastery saves* is the gain if you never missed that trick, and the others stayed as they are. A note's other route is the one that's fastest once the trick is mastered, so a third route that uses the trick may pay off at a lower percentage. To see the route for a percentage, raise the trick's record in the map and run it again.
+*Target* is what your timer should show at the end of a move, with average luck. *Mastery saves* is the gain if you never missed that trick, and the others stayed as they are. A trick gets a note if another route saves more than its misses cost now. *Wins from* is the lowest whole percentage above your record at which any route beats the planned one, with both timed at that percentage. If the budget leaves that unsettled, the note ends "or less", and some route does win at its percentage. To see the route for a percentage, raise the trick's record in the map and run it again.
 
 ## Writing a map
 Write one thing on each line, and declare a name before you use it. A name is one word, and `#` begins a comment.
@@ -125,7 +125,7 @@ Your own route has to do without them too. `go to ROOM` takes the quickest passa
 `way N` still counts every passage on the map, so a route that you save for a race means the same moves on any other day.
 
 ## The budget
-`--budget STEPS` limits the search for the route, and the searches for the tricks share as many steps again. The default of 100 million takes several seconds, and a few hundred MB. Both grow with the budget. The budget doesn't count reading your route, a few passes over the map for each trick, or up to 200 replays of a route for each "wins from". That only shows on a huge map: 200 tricks on 200,000 rooms took 11 seconds, and 200 such notes on a route of 50,000 moves took 31.
+`--budget STEPS` limits the search for the route, and the searches for the tricks share as many steps again. The default of 100 million takes several seconds, and a few hundred MB. Both grow with the budget. The "wins from" notes are settled last, with the steps that the tricks left over, and only if the route is known to be the fastest. The budget doesn't count reading your route, a few passes over the map for each trick, or timing a route at each percentage for a "wins from". That only shows on a huge map: 200 tricks on 200,000 rooms took 11 seconds.
 
     tmp/speedroute examples/crater.map --budget 800
 
@@ -162,12 +162,12 @@ A route is also read back before it's saved, and the program stops unless that g
 - The first line and the exit code say what the search found. The exceptions are exit codes 2 and 3, for input that's refused and for output that can't be written or saved.
 - If the search for a trick returns a faster route that you could run today, the planned route is at least as fast as that one.
 - A saving has no "at least" or "about" only if both the search for the route and the search with that trick mastered finished. If any search didn't, the ranking begins with a warning.
-- Where a note says "wins from", that's the lowest whole percentage above your record at which its other route beats the planned one. It isn't always the lowest at which the trick pays off.
+- A note's "wins from" is above your record, and some route does beat the planned one at that percentage. Settling it doesn't add, drop or move a trick or a note.
 - A trick that you left out isn't ranked. Every other that you sometimes miss is considered, and they're ranked in order of their savings.
 
-**Proved, given one thing that's only tested.** If the search finishes, no legal route is faster than the one that it found, and it finds none only if none exists (src/search.stet). Routes of over 30 million years aren't counted.
+**Proved, given one thing that's only tested.** If the search finishes, no legal route is faster than the one that it found, and it finds none only if none exists (src/search.stet). Unless a note says "or less", no route beats the planned one at a whole percentage between your record and its "wins from" (src/break_even.stet). Routes of over 30 million years aren't counted.
 
-That one thing is the search's estimate of the time left, which it uses to skip positions that can't win. The proof supposes that the estimate is never too high (src/bound.stet and src/goals.stet). If it ever were, "Fastest route" or "No route exists" could be wrong.
+That one thing is the search's estimate of the time left, which it uses to skip positions that can't win. The proof supposes that the estimate is never too high (src/bound.stet and src/goals.stet). If it ever were, "Fastest route", "No route exists" or a "wins from" could be wrong.
 
 **Only tested.** The first four are compared with a plain exhaustive model, on thousands of small random maps and a few with up to 22 objectives.
 - The estimate of the time left, from every position that you could get to.
@@ -175,7 +175,7 @@ That one thing is the search's estimate of the time left, which it uses to skip 
 - The tables as they're printed, and that an objective that's called out of reach really is.
 - Which moves your route's lines stand for, which line is refused, the comparison's times and lists, and where a table or a saved route has `way N`.
 - That a printed Move column reads back as the same moves with the same targets.
-- Which tricks get a "wins from" note.
+- Which tricks get a "wins from" note, and that enough budget removes its "or less".
 - The `Without` line, and that the rest of a finished search's report is the one for a map that never had those tricks, apart from the numbers after `way`.
 - That with no `--without`, the option's being there changes no answer.
 - Which files `--save` takes for routes.

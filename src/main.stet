@@ -174,8 +174,14 @@ fn describe(world: World, outcome: Outcome, steps: Steps, own: Route?) -> Answer
   // The route that's printed is the search's, or a faster one that was found for a trick. The
   // advice is hedged unless the search finished.
   claim if succeeds and outcome.route is some(found) {
-    Plan { route, ranking } = practice.rank_tricks(world, found, steps)
-    advice = report.practice_text(world, ranking, is_fastest: outcome.is_finished)
+    Plan { route, ranking, steps_left } = practice.rank_tricks(world, found, steps)
+    settled = if outcome.is_finished {
+      practice.settle_notes(world, route, ranking, steps_left)
+    } else {
+      ranking
+    }
+
+    advice = report.practice_text(world, settled, is_fastest: outcome.is_finished)
     result.text
         == "{report.verdict(outcome)}\n{report.without_text(world)}"
           + report.route_text(world, route)
@@ -183,7 +189,7 @@ fn describe(world: World, outcome: Outcome, steps: Steps, own: Route?) -> Answer
           + comparison.text(world, route, own)
       and result.route == route
       and (route == found or practice.improves_on(world, route, found))
-      and practice.is_best_found(world, route)
+      and (outcome.is_finished or practice.is_best_found(world, route))
   }
 
   heading = "{report.verdict(outcome)}\n{report.without_text(world)}"
@@ -192,8 +198,17 @@ fn describe(world: World, outcome: Outcome, steps: Steps, own: Route?) -> Answer
     return Answer { text: heading + report.obstacles_text(world), ending: :no_route }
   }
 
-  Plan { route, ranking } = practice.rank_tricks(world, found, steps)
-  advice = report.practice_text(world, ranking, is_fastest: outcome.is_finished)
+  Plan { route, ranking, steps_left } = practice.rank_tricks(world, found, steps)
+
+  // Unless the route is known to be the fastest, searching for the notes could turn up a faster
+  // one, too late to rank the tricks by it.
+  settled = if outcome.is_finished {
+    practice.settle_notes(world, route, ranking, steps_left)
+  } else {
+    ranking
+  }
+
+  advice = report.practice_text(world, settled, is_fastest: outcome.is_finished)
   text = heading + report.route_text(world, route) + advice + comparison.text(world, route, own)
   Answer { text, ending: :route_printed, route }
 }

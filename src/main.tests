@@ -195,7 +195,8 @@ test "a saving by another route is hedged until no better route is left" with sc
     advice.dedup()
     expect advice == [
       "No trick worth practicing was found before the budget ran out.",
-      "{title} {warning} {columns} at least 0:28.000 by another route, which wins from 4%",
+      "{title} {warning} {columns} at least 0:28.000 by another route, which wins from 4% or less",
+      "{title} {columns} 0:56.000 by another route, which wins from 2% or less",
       "{title} {columns} 0:56.000 by another route, which wins from 2%",
     ]
   })

@@ -1,23 +1,24 @@
 // Ranks tricks by the time that she'd gain if she never missed them. Each is planned for afresh,
 // since mastering a trick can make another route the fastest.
+import ./break_even { WinsFrom, break_even, is_beaten_at, is_unbeaten_between, lower, with_percent }
 import ./budget { Budget }
 import ./legality { is_legal }
 import ./optimality { time_taken }
-import ./rates { Rate }
 import ./route { Route, is_timed_right, replay }
-import ./search { search }
-import ./world { Move, Trick, TrickId, World }
+import ./search { had_safe_bounds, search }
+import ./world { Move, TrickId, World }
 
 pub data Advice {
   trick: TrickId,
   retry_time: Int,  // what its misses cost on today's route
   saving: Int,
-  is_finished: Bool,      // whether the search with it mastered finished
-  reroute_percent: Int?,  // the success rate from which the route that saves this is the better one
+  is_finished: Bool,     // whether the search with it mastered finished
+  wins_from: WinsFrom?,  // none unless it takes another route to save this much
 }
 
 // The route to run today, and advice that's measured from it, with the largest saving first.
-pub data Plan { route: Route, ranking: List<Advice> }
+// `steps_left` is what the searches didn't use.
+pub data Plan { route: Route, ranking: List<Advice>, steps_left: Size }
 
 // The best moves that a search found with one trick mastered, and their time then. Most tricks
 // don't change the route, so their trials share its moves.
@@ -67,6 +68,12 @@ pub fn rank_tricks(world: World, route: Route, steps: Size) -> Plan {
     }
   }
 
+  claim if succeeds {
+    every advice in result.ranking {
+      advice.has_true_note(world, result.route) and advice.has_lowest_note(world, result.route)
+    }
+  }
+
   claim before advise(advised, _, trial) {
     advised == world
       and any try_mastering(searched) returned tried { searched == world and tried == trial }
@@ -88,6 +95,10 @@ pub fn rank_tricks(world: World, route: Route, steps: Size) -> Plan {
   var trials = List<Trial>(), steps_left = steps
   for at, trick in tricks {
     invariant trials.size == at and every i in 0..at { trials[i].trick == tricks[i] }
+    invariant every tried in trials {
+      is_legal(with_percent(world, tried.trick, 100), tried.moves.value)
+    }
+
     invariant is_best_found(world, today)
     invariant today == route or improves_on(world, today, route)
 
@@ -107,12 +118,15 @@ pub fn rank_tricks(world: World, route: Route, steps: Size) -> Plan {
   var ranking = List<Advice>()
   for at, trial in trials {
     invariant ranking.size == at and every i in 0..at { ranking[i].trick == tricks[i] }
+    invariant every advice in ranking {
+      advice.has_true_note(world, today) and advice.has_lowest_note(world, today)
+    }
 
     ranking.push(advise(world, today, trial))
   }
 
   ranking.sort_by(advice => -advice.saving)
-  Plan { route: today, ranking }
+  Plan { route: today, ranking, steps_left }
 }
 
 pub spec fn improves_on(world: World, new: Route, before: Route) -> Bool {
@@ -127,7 +141,9 @@ fn try_mastering(
   known: Frozen<List<Move>>,
   edit budget: Budget,
 ) -> Trial {
-  claim if succeeds { result.trick == trick }
+  claim if succeeds {
+    result.trick == trick and is_legal(with_percent(world, trick, 100), result.moves.value)
+  }
 
   // It tells what the one search, with that trick mastered, found.
   claim search.search.calls.size <= 1
@@ -155,9 +171,8 @@ fn advise(world: World, route: Route, trial: Trial) -> Advice {
     result.trick == trial.trick and result.is_finished == trial.is_finished
   }
 
-  // "Wins from" compares today's route with the one that the search found.
-  claim if succeeds and result.reroute_percent is some(percent) {
-    wins_from(world, trial.trick, percent, route.moves(), trial.moves.value)
+  claim if succeeds and is_legal(with_percent(world, trial.trick, 100), trial.moves.value) {
+    result.has_true_note(world, route) and result.has_lowest_note(world, route)
   }
 
   tries = route.steps.filter(step => world.terms(step.move).risk?.trick == trial.trick)
@@ -168,70 +183,70 @@ fn advise(world: World, route: Route, trial: Trial) -> Advice {
     retry_time,
     saving: max(retry_time, rerouted_saving),
     is_finished: trial.is_finished,
-    reroute_percent: if rerouted_saving > retry_time {
-      break_even(world, trial.trick, route.moves(), trial.moves.value)
+    wins_from: if rerouted_saving > retry_time {
+      percent = break_even(world, trial.trick, route.moves(), trial.moves.value)
+      WinsFrom.unsearched(world.tricks[trial.trick].rate, percent)
     } else {
       none
     },
   }
 }
 
-// Returns the lowest whole percentage, above her record, at which the new moves beat today's.
-fn break_even(world: World, trick: TrickId, today: [Move], new: [Move]) -> Int {
-  claim if succeeds { wins_from(world, trick, result, today, new) }
+// Lowers each "wins from" to where any route first wins, as far as the steps allow. The top of the
+// ranking goes last, since what one note doesn't use goes to the later ones.
+pub fn settle_notes(world: World, route: Route, ranking: [Advice], steps: Size) -> List<Advice> {
+  // No trick is lost or moved, and the same ones have notes.
+  claim if succeeds {
+    result.size == ranking.size
+      and every at, advice in ranking { result[at].differs_only_in_note(advice) }
+  }
 
-  rate = world.tricks[trick].rate
-  var practiced = copy world
-  for percent in rate.landed * 100 / rate.attempts + 1..=100 {
-    invariant identical(with_percent(practiced, trick, 0), with_percent(world, trick, 0))
-
-    // No lower percentage above her record has won.
-    invariant every lower in 0..percent {
-      if is_above(rate, lower) { not wins_at(world, trick, lower, today, new) }
-    }
-
-    practiced = with_percent(practiced, trick, percent)
-    if time_of(practiced, new) is some(time)
-        and time_of(practiced, today) is some(to_beat)
-        and time < to_beat {
-      return percent
+  claim if succeeds {
+    every at, advice in ranking {
+      not advice.has_true_note(world, route) or result[at].has_true_note(world, route)
     }
   }
 
-  panic("the new moves are quicker at 100%")
-}
+  // Unless a note says "or less", no route wins between her record and its percentage.
+  claim if succeeds and had_safe_bounds() {
+    every advice in result { advice.has_lowest_note(world, route) }
+  }
 
-spec fn wins_from(world: World, trick: TrickId, percent: Int, today: [Move], new: [Move]) -> Bool {
-  record = world.tricks[trick].rate
-  is_above(record, percent)
-    and percent <= 100
-    and wins_at(world, trick, percent, today, new)
-    and every lower in 0..percent {
-      if is_above(record, lower) { not wins_at(world, trick, lower, today, new) }
+  today = route.moves()
+  var settled = copy ranking, steps_left = steps
+  var notes_left = ranking.count(advice => advice.wins_from is not none)
+  for at, advice in reverse ranking {
+    invariant settled.size == ranking.size
+    invariant every i in 0..at { settled[i] == ranking[i] }
+    invariant every i in at..ranking.size {
+      settled[i].differs_only_in_note(ranking[i])
+        and (not ranking[i].has_true_note(world, route) or settled[i].has_true_note(world, route))
+        and (not had_safe_bounds() or settled[i].has_lowest_note(world, route))
     }
+
+    note = advice.wins_from else continue
+    share = steps_left / notes_left
+    var budget = Budget.new(share)
+    settled[at].wins_from = lower(world, advice.trick, today, note.percent, edit budget)
+    steps_left -= share - budget.steps_left
+    notes_left -= 1
+  }
+
+  settled
 }
 
-spec fn is_above(record: Rate, percent: Int) -> Bool {
-  percent * record.attempts > record.landed * 100
+spec fn Advice.differs_only_in_note(self, other: Advice) -> Bool {
+  self == Advice { ..other, wins_from: @wins_from }
+    and (@wins_from is none) == (other.wins_from is none)
 }
 
-// With the trick at this percentage, both lists of moves are routes, and the new one is quicker.
-spec fn wins_at(world: World, trick: TrickId, percent: Int, today: [Move], new: [Move]) -> Bool {
-  practiced = with_percent(world, trick, percent)
-  time_of(practiced, new) returns some(time)
-    and time_of(practiced, today) returns some(to_beat)
-    and time < to_beat
+// Some route does win at the note's percentage.
+spec fn Advice.has_true_note(self, world: World, route: Route) -> Bool {
+  note = @wins_from else return true
+  is_beaten_at(world, @trick, note.percent, route.moves())
 }
 
-fn time_of(world: World, moves: [Move]) -> Int? { replay(world, moves)?.expected_time() }
-
-fn with_percent(take world: World, trick: TrickId, percent: Int) -> World {
-  claim result == World { ..old world, tricks: result.tricks }
-  claim result.tricks == (old world).tricks.with_item_at(Int(trick), Trick {
-    ..(old world).tricks[trick],
-    rate: Rate { landed: percent, attempts: 100 },
-  })
-
-  world.tricks[trick].rate = Rate { landed: percent, attempts: 100 }
-  world
+spec fn Advice.has_lowest_note(self, world: World, route: Route) -> Bool {
+  note = @wins_from else return true
+  not note.is_lowest or is_unbeaten_between(world, @trick, 0, note.percent, route.moves())
 }

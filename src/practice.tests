@@ -9,7 +9,8 @@ fn fastest_route(world: World) -> Route? {
 
 fn ranking_of(text: Str, steps: Size = 1_000_000) -> List<Advice> {
   world = map_file.parse(text)
-  rank_tricks(world, fastest_route(world) else panic("the map has a route"), steps).ranking
+  plan = rank_tricks(world, fastest_route(world) else panic("the map has a route"), steps)
+  settle_notes(world, plan.route, plan.ranking, plan.steps_left)
 }
 
 const course = """
@@ -34,22 +35,16 @@ test "a trick that isn't on the route can be the one to practice" {
       retry_time: 0,
       saving: 15_000,
       is_finished: true,
-      reroute_percent: 51,
+      wins_from: WinsFrom { percent: 51, is_lowest: true },
     },
     Advice {
       trick: TrickId(0),
       retry_time: 2_000,
       saving: 2_000,
       is_finished: true,
-      reroute_percent: none,
+      wins_from: none,
     },
-    Advice {
-      trick: TrickId(2),
-      retry_time: 0,
-      saving: 0,
-      is_finished: true,
-      reroute_percent: none,
-    },
+    Advice { trick: TrickId(2), retry_time: 0, saving: 0, is_finished: true, wins_from: none },
   ]
 }
 
@@ -83,7 +78,7 @@ test "an earlier trick's saving is measured from a route that a later trick's se
   slow = replay(world, [:walk(PassageId(0))]) else panic("that's legal")
   plan = rank_tricks(world, slow, 1_000)
   expect plan.route.expected_time() == 10_000
-  expect plan.ranking.map(advice => (advice.saving, advice.reroute_percent))
+  expect plan.ranking.map(advice => (advice.saving, advice.wins_from?.percent))
     == [(9_000, some(11)), (5_000, none)]
 }
 
@@ -99,7 +94,7 @@ test "each saving is the model's, on random maps" {
       practiced.landed[Int(advice.trick)] = model.attempts
       expect advice.is_finished
       expect (seed, some(today - advice.saving)) == (seed, practiced.fastest_time())
-      if advice.reroute_percent is not none { reroutes += 1 }
+      if advice.wins_from is not none { reroutes += 1 }
     }
   }
 
@@ -127,7 +122,7 @@ test "whatever the budget, a saving is the model's if it's certain, and otherwis
           break
         }
 
-        if advice.reroute_percent is not none { uncertain_reroutes += 1 }
+        if advice.wins_from is not none { uncertain_reroutes += 1 }
       }
     }
   }
@@ -159,7 +154,9 @@ test "a search that finds another route, and then runs out, isn't certain" {
 
 fn wins_from_percent(record: Str, time: Int, miss: Int, walk: Int) -> Int? {
   ways = "passage a -> b {walk}\npassage a -> b {time} trick t miss {miss}"
-  ranking_of("room a, b\ntrick t {record}\nstart a\nfinish b\n{ways}")[0].reroute_percent
+  note = try ranking_of("room a, b\ntrick t {record}\nstart a\nfinish b\n{ways}")[0].wins_from
+  expect note.is_lowest
+  note.percent
 }
 
 test "another route can win from just above her record" {

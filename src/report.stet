@@ -178,8 +178,9 @@ fn advice_row(world: World, rank: Int, advice: Advice, is_fastest: Bool) -> List
   claim if not is_fastest { result[4] == "about {time}" }
   claim if is_fastest and not advice.is_finished { result[4] == "at least {time}" }
   claim if is_fastest and advice.is_finished { result[4] == time }
-  claim if advice.reroute_percent is some(percent) {
-    result[5] == "by another route, which wins from {percent}%"
+  claim if advice.wins_from is some(note) {
+    plain = "by another route, which wins from {note.percent}%"
+    result[5] == if note.is_lowest { plain } else { "{plain} or less" }
   }
 
   trick = world.tricks[advice.trick]
@@ -189,8 +190,8 @@ fn advice_row(world: World, rank: Int, advice: Advice, is_fastest: Bool) -> List
     trick.rate.percent_text(),
     times.format(advice.retry_time),
     hedge(is_fastest, advice.is_finished) + times.format(advice.saving),
-    if advice.reroute_percent is some(percent) {
-      "by another route, which wins from {percent}%"
+    if advice.wins_from is some(note) {
+      "by another route, which wins from {note.percent}%{if note.is_lowest { "" } else { " or less" }}"
     } else {
       ""
     },

@@ -14,9 +14,9 @@ import ./world { Move, World }
 // is just the best that was found.
 pub type Outcome { pub readonly route: Route?, pub readonly is_finished: Bool }
 
-// The condition that's only tested: the lower bound that the search worked out is never too high.
-spec fn had_a_safe_bound(world: World) -> Bool {
-  every Bound.new returned made {
+// The condition that's only tested: no lower bound that a search worked out is ever too high.
+pub spec fn had_safe_bounds() -> Bool {
+  every Bound.new(world) returned made {
     if made is some(bound) { bound.is_never_too_high(world) }
   }
 }
@@ -42,7 +42,7 @@ pub fn search(world: World, edit budget: Budget, known: [Move] = []) -> Outcome 
   }
 
   // If it finished, no legal route is faster than its own, and it only has none if there are none.
-  claim if succeeds and result.is_finished and had_a_safe_bound(world) {
+  claim if succeeds and result.is_finished and had_safe_bounds() {
     every rival: List<Move> {
       if is_legal(world, rival) and time_taken(world, rival) <= max_time {
         result.route is some(route) and route.expected_time() <= time_taken(world, rival)
@@ -75,7 +75,7 @@ fn sweep_until_done(world: World, edit record: Record?, edit spare: Record?, edi
     Budget.spend never failed and (last sweep returned true or Bound.new returned none)
   }
 
-  claim if succeeds and had_a_safe_bound(world) { is_unbeaten(world, record) }
+  claim if succeeds and had_safe_bounds() { is_unbeaten(world, record) }
 
   atlas = Atlas.new(world)
   bound = Bound.new(world, atlas, edit budget) else {
