@@ -1251,3 +1251,23 @@ test "on random maps, no route wins below \"wins from\", unless a small budget m
     for kind in Note.all { expect notes.count(each => each == kind) > 3 }
   })
 }
+
+test "a hundred tricks don't hide the best one, wherever it's declared" with scenarios {
+  set_time_limit(120s)
+  with_tool(() => {
+    (best, has_others) = (each(0, 50, 99), each(false, true))
+    var map = "room a, b\nstart a\nfinish b\npassage a -> b 600\n"
+    for at in 0..16 { map.add("objective o{at} in a 1\n") }
+    for at in 0..100 {
+      map.add("trick t{at} 0/5\n")
+      if at == best { map.add("passage a -> b 1 trick t{at}\n") }
+      if at != best and has_others { map.add("passage a -> b 590 trick t{at}\n") }
+    }
+
+    // A search of this map takes just over a million steps.
+    ranked = rows_under("Trick Record", run_command("- --budget 2000000", input: map).stdout)
+    expect ranked.size == if has_others { 100 } else { 1 }
+    expect ranked[0].replace("at least ", "")
+      == "1. t{best} 0% 0:00.000 9:59.000 by another route, which wins from 1%"
+  })
+}

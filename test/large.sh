@@ -81,6 +81,16 @@ awk 'BEGIN {
 "$PROGRAM" map > out
 expect_line '^Time: 1:25:05.000 expected'
 
+# The budget can't pay for a search for each of 100 tricks, and the first is by far the best.
+awk 'BEGIN {
+  print "room a, b\nstart a\nfinish b\npassage a -> b 600"
+  for (i = 0; i < 16; i++) print "objective o" i " in a 1"
+  for (i = 0; i < 100; i++) print "trick t" i " 0/5\npassage a -> b", (i ? 590 : 1), "trick t" i
+}' > map
+"$PROGRAM" map > out
+expect_line '^ *1\.  t0 .* 9:59.000 '
+expect_line '^100\.  t99 .* 0:10.000 '
+
 # 20,000 shortcuts in a row, each with a trick of its own, and all but the first are left out.
 awk 'BEGIN {
   print "room r0\nstart r0"
