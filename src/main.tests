@@ -6,6 +6,7 @@ import server/scenarios {
   run_command, start_command, write_file,
 }
 import ./model { Sketch, timer }
+import ./times
 
 const crater: [u8] = embed "../examples/crater.map"
 
@@ -1269,5 +1270,41 @@ test "a hundred tricks don't hide the best one, wherever it's declared" with sce
     expect ranked.size == if has_others { 100 } else { 1 }
     expect ranked[0].replace("at least ", "")
       == "1. t{best} 0% 0:00.000 9:59.000 by another route, which wins from 1%"
+  })
+}
+
+// Returns how many of the map's tricks have a shortcut, though they had no steps for a search.
+fn expect_no_shortcut_hidden(sketch: Sketch) -> Int {
+  crowd = List.filled_by(300, at => "trick idle{at} 0%\n").join("")
+  run = run_command("- --budget 2000 --save plan{sketch.options()}", input: sketch.text() + crowd)
+  if not run.stdout.starts_with("Fastest") { return 0 }
+  today = sketch.fastest_time() else panic("there's a route")
+  saved = read_file("plan") else panic("the plan was saved")
+  var shortcuts = 0
+  for trick in 0..sketch.landed.size {
+    row = rows_under("Trick Record", run.stdout).first_where(each => each.contains(". t{trick} "))
+    cells = (row else "").replace("at least ", "").words().list().map(cell => "{cell}")
+    saving = cells.get(4).map(cell => times.parse(cell) else panic("it's a time")) else 0
+    at_best = Sketch { ..sketch, practiced: (trick, 100) }.fastest_time() else today
+    expect today - sketch.time_with_a_shortcut(trick, saved) <= saving <= today - at_best
+    if row is some(text) and text.contains("at least") and text.contains("wins") { shortcuts += 1 }
+  }
+
+  shortcuts
+}
+
+test "on random maps with a crowd of tricks, each saves at least what its best shortcut does"
+    with scenarios {
+  set_time_limit(120s)
+  with_tool(() => {
+    shortcuts = List.filled_by(500, seed => {
+      expect_no_shortcut_hidden(match seed % 5 {
+        0 => model.random_ledges(seed)
+        1 => model.random_race(seed)
+        else => model.random_playground(seed)
+      })
+    })
+
+    expect shortcuts.sum() > 100
   })
 }

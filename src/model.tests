@@ -47,6 +47,18 @@ pub fn random_sketch(seed: Int) -> Sketch {
   Sketch { reloads, landed, doors, prizes, starts_with: [0, 0, rng.below(3), 0], finish }
 }
 
+// A random map with more doors, which are quick but take a trick that's costly to miss.
+pub fn random_playground(seed: Int) -> Sketch {
+  var sketch = random_sketch(seed), rng = random.new(seed + 1)
+  rooms = sketch.reloads.size
+  for _ in 0..8 {
+    cost = Cost { ..random_cost(edit rng), time: rng.below(3), trick: rng.below(3), miss: 60 }
+    sketch.doors.push(Door { from: rng.below(rooms), to: rng.below(rooms), is_two_way: true, cost })
+  }
+
+  sketch
+}
+
 // Leaves out any one, two or three of its tricks.
 pub fn random_race(seed: Int) -> Sketch {
   Sketch {
@@ -461,6 +473,35 @@ pub fn Sketch.winning_percents(self, trick: Int, saved: Str) -> List<Int> {
     :timed(plan) = practiced.judge(saved) else panic("practice closes no way")
     practiced.fastest_time() is some(time) and time < plan.clock
   })
+}
+
+// Returns the least time for a saved route with the trick mastered, if one door that takes the
+// trick may replace any stretch of it that has no pickup.
+pub fn Sketch.time_with_a_shortcut(self, trick: Int, saved: Str) -> Int {
+  (lines, mastered) =
+    (saved.lines().map(line => "{line}"), Sketch { ..self, practiced: (trick, 100) })
+  var routes = List<List<Text>>(), run = @new_run()
+  routes.push(lines)
+  for from, line in lines {
+    for (next, _, action) in mastered.moves_from(run.here) {
+      if action is not :walk(_) or @cost_of(action)?.trick != trick { continue }
+      way = mastered.walks(run.here, next.room).find_where(walk => walk?.2 == action) else continue
+      for to in from..lines.size {
+        if not lines[to].contains(" to ") { break }
+        if lines[to].words().get(2) != "r{next.room}" { continue }
+        routes.push(lines[..from] + ["go to r{next.room} way {way + 1}"] + lines[to + 1..])
+      }
+    }
+
+    run = @after_line(run, line) else panic("the route is timed")
+  }
+
+  times = routes.filter_map(route => match mastered.judge(route.join("\n")) {
+    :timed(done) => some(done.clock)
+    else => none
+  })
+
+  times.min() else panic("practice closes no way")
 }
 
 // Each `go to` has a number exactly where several doors lead that way. The route has to be timed.
