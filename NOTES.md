@@ -24,6 +24,7 @@ None.
 - A missed trick costs only time, and the same time whatever came before it. Items are spent once, on the try that lands. A miss that sends her back to a checkpoint has to be written as a longer `miss` time.
 - A return to a checkpoint only moves her: pickups stay collected, and spent items stay spent.
 - How hard a trick is to learn doesn't count in its rank. One that she has never landed, and hasn't left out, is ranked even if the route isn't known to be the fastest, with "about".
+- Where a trick's search didn't finish, its shortcuts add up if she can take them all. If together they spend too much or skip a checkpoint that she returns to, only the best one that works by itself counts. Shortcuts never change the planned route.
 - The budget counts steps and not time, so a map gives the same answer on every machine.
 - Of two routes with the same expected time, hers is printed if she gave one of them. Otherwise either may be, but it's always the same one for the same map, budget, `--route` and `--without`.
 - Entering a checkpoint room always replaces her checkpoint. Until she has been in one, she can't return anywhere, not even to the start.

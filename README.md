@@ -125,9 +125,11 @@ Your own route has to do without them too. `go to ROOM` takes the quickest passa
 `way N` still counts every passage on the map, so a route that you save for a race means the same moves on any other day.
 
 ## The budget
-`--budget STEPS` limits the search for the route, and the searches for the tricks share as many steps again. The default of 100 million takes several seconds, and a few hundred MB. Both grow with the budget. The "wins from" notes are settled last, with the steps that the tricks left over, and only if the route is known to be the fastest. The budget doesn't count reading your route, a few passes over the map for each trick, or timing a route at each percentage for a "wins from". That only shows on a huge map: 200 tricks on 200,000 rooms took 11 seconds.
+`--budget STEPS` limits the search for the route, and the searches for the tricks share as many steps again. The default of 100 million takes several seconds, and a few hundred MB. Both grow with the budget. The "wins from" notes are settled last, with the steps that the tricks left over, and only if the route is known to be the fastest. The budget doesn't count reading your route, a few passes over the map for each trick, or timing a route at each percentage for a "wins from". That only shows on a huge map: 200 tricks on 200,000 rooms took 20 to 40 seconds.
 
     tmp/speedroute examples/crater.map --budget 800
+
+If some trick's search doesn't finish, a pass along the planned route looks for shortcuts, for every trick at once. A shortcut is a passage that takes the trick and saves time between two pickups, perhaps by way of rooms that are off the route. That pass may take as many steps again, but usually needs far fewer.
 
 If the budget runs out, you get the best route that any of those searches found, and it isn't called fastest. Savings that aren't certain say "at least" or "about". An "about" can be far off either way, since it's measured from a route that may be slow. In trials, a map with 80 rooms and 26 pickups finished in a tenth of a second, and one with 144 rooms and 35 pickups didn't finish. Many optional pickups cost the most. If its first quick try finds no route, the search also tries collecting everything that it can before each point of no return. So a long game with a toll gets a route, though that one may take many more coins than you need.
 
@@ -169,9 +171,10 @@ A route is also read back before it's saved, and the program stops unless that g
 
 That one thing is the search's estimate of the time left, which it uses to skip positions that can't win. The proof supposes that the estimate is never too high (src/bound.stet and src/goals.stet). If it ever were, "Fastest route", "No route exists" or a "wins from" could be wrong.
 
-**Only tested.** The first four are compared with a plain exhaustive model, on thousands of small random maps and a few with up to 22 objectives.
+**Only tested.** The first five are compared with a plain exhaustive model, on thousands of small random maps and a few with up to 22 objectives.
 - The estimate of the time left, from every position that you could get to.
 - The size of each saving, and that one with "at least" isn't overstated.
+- That a trick with no steps for a search still saves at least what its best shortcut does.
 - The tables as they're printed, and that an objective that's called out of reach really is.
 - Which moves your route's lines stand for, which line is refused, the comparison's times and lists, and where a table or a saved route has `way N`.
 - That a printed Move column reads back as the same moves with the same targets.

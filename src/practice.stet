@@ -6,6 +6,7 @@ import ./legality { is_legal }
 import ./optimality { time_taken }
 import ./route { Route, is_timed_right, replay }
 import ./search { had_safe_bounds, search }
+import ./shortcuts { Shortcuts }
 import ./world { Move, TrickId, World }
 
 pub data Advice {
@@ -75,8 +76,9 @@ pub fn rank_tricks(world: World, route: Route, steps: Size) -> Plan {
   }
 
   claim before advise(advised, _, trial) {
-    advised == world
-      and any try_mastering(searched) returned tried { searched == world and tried == trial }
+    advised == world and any try_mastering(searched) returned tried {
+      searched == world and trial.is_at_least(tried)
+    }
   }
 
   var tricks = List<TrickId>()
@@ -115,6 +117,11 @@ pub fn rank_tricks(world: World, route: Route, steps: Size) -> Plan {
     trials.push(trial)
   }
 
+  // A share can be too small for a search even to begin, so those that didn't finish are backed up
+  // by the shortcuts along today's route. Looking for them takes no steps from any search.
+  var budget = Budget.new(steps), shortcuts = Shortcuts.new(world)
+  if not trials.all(trial => trial.is_finished) { shortcuts.add_along(world, today, edit budget) }
+
   var ranking = List<Advice>()
   for at, trial in trials {
     invariant ranking.size == at and every i in 0..at { ranking[i].trick == tricks[i] }
@@ -122,7 +129,9 @@ pub fn rank_tricks(world: World, route: Route, steps: Size) -> Plan {
       advice.has_true_note(world, today) and advice.has_lowest_note(world, today)
     }
 
-    ranking.push(advise(world, today, trial))
+    ranking.push(
+      advise(world, today, trial.or_shortcuts(world, known.value, shortcuts, edit budget))
+    )
   }
 
   ranking.sort_by(advice => -advice.saving)
@@ -164,6 +173,34 @@ fn try_mastering(
     time: best.expected_time(),
     is_finished: outcome.is_finished,
   }
+}
+
+// It's for the same trick and is just as certain, and has the search's moves unless it's quicker.
+spec fn Trial.is_at_least(self, searched: Trial) -> Bool {
+  self == searched
+    or (@trick == searched.trick
+      and not @is_finished
+      and not searched.is_finished
+      and @time < searched.time)
+}
+
+fn Trial.or_shortcuts(
+  self,
+  world: World,
+  today: [Move],
+  shortcuts: Shortcuts,
+  edit budget: Budget,
+) -> Trial {
+  claim if succeeds { result.is_at_least(self) }
+  claim if succeeds and is_legal(with_percent(world, @trick, 100), @moves.value) {
+    is_legal(with_percent(world, @trick, 100), result.moves.value)
+  }
+
+  if @is_finished or not shortcuts.has_any(@trick) { return self }
+  route = shortcuts.route_with(with_percent(world, @trick, 100), @trick, today, edit budget)
+    else return self
+  if route.expected_time() >= @time { return self }
+  Trial { ..self, moves: Frozen.of(route.moves()), time: route.expected_time() }
 }
 
 fn advise(world: World, route: Route, trial: Trial) -> Advice {
