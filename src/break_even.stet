@@ -1,7 +1,7 @@
 // Finds how often she has to land a trick before another route beats the planned one.
 import ./budget { Budget }
-import ./legality { checkpoint_after, held, is_legal, room_after }
-import ./optimality { move_time, time_taken }
+import ./legality { is_legal }
+import ./optimality { time_taken }
 import ./rates { Rate }
 import ./route { max_time }
 import ./search { had_safe_bounds, search }
@@ -124,6 +124,8 @@ pub fn lower(
 
     outcome = search(with_percent(copy world, trick, percent), edit budget, known: today)
     best = outcome.route else panic("today's route still works with more practice")
+
+    // Any route at a lower percentage is one at this percentage too, and no slower.
     prove every lesser: Percent, rival: List<Move> {
       if lesser <= percent and is_legal(with_percent(world, trick, lesser), rival) {
         is_legal(with_percent(world, trick, percent), rival)
@@ -170,18 +172,12 @@ fn Timing.new(world: World, trick: TrickId, moves: [Move]) -> Timing {
       timing.exactly_at(percent) == time_taken(with_percent(world, trick, percent), moves[..at])
     }
 
-    spec before = timing
     terms = world.terms(move)
     timing.fixed += terms.time
     if terms.risk is some(risk) and risk.trick == trick {
       timing.misses.push(risk.miss)
     } else {
       timing.fixed += world.retry_time(terms) else panic("she can attempt the other tricks")
-    }
-
-    prove every percent: Percent {
-      timing.exactly_at(percent)
-        == before.exactly_at(percent) + move_time(with_percent(world, trick, percent), move)
     }
   }
 
@@ -213,28 +209,6 @@ pub fn with_percent(take world: World, trick: TrickId, percent: Percent) -> Worl
 proof fn practice_closes_no_way(world: World, trick: TrickId, percent: Percent, moves: [Move]) {
   require Int(trick) < world.tricks.size
   claim if is_legal(world, moves) { is_legal(with_percent(world, trick, percent), moves) }
-
-  prove every at in 0..=moves.size {
-    is_same_position(world, with_percent(world, trick, percent), moves[..at])
-  } by {
-    records_change_no_position(world, with_percent(world, trick, percent), moves[..at])
-  }
-}
-
-spec fn is_same_position(world: World, other: World, moves: [Move]) -> Bool {
-  room_after(world, moves) == room_after(other, moves)
-    and checkpoint_after(world, moves) == checkpoint_after(other, moves)
-    and every item: Int { held(world, moves, item) == held(other, moves, item) }
-}
-
-proof fn records_change_no_position(world: World, other: World, moves: [Move]) {
-  require other == World { ..world, tricks: other.tricks }
-  decreases moves.size
-  claim is_same_position(world, other, moves)
-
-  if not moves.is_empty() {
-    records_change_no_position(world, other, moves[..moves.size - 1])
-  }
 }
 
 proof fn practice_slows_no_route(

@@ -129,9 +129,11 @@ pub fn rank_tricks(world: World, route: Route, steps: Size) -> Plan {
       advice.has_true_note(world, today) and advice.has_lowest_note(world, today)
     }
 
-    ranking.push(
-      advise(world, today, trial.or_shortcuts(world, known.value, shortcuts, edit budget))
-    )
+    best = trial.or_shortcuts(world, known.value, shortcuts, edit budget)
+
+    // This only makes the proof quicker.
+    prove any try_mastering(searched) returned tried { searched == world and tried == trial }
+    ranking.push(advise(world, today, best))
   }
 
   ranking.sort_by(advice => -advice.saving)
