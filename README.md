@@ -129,9 +129,9 @@ Your own route has to do without them too. `go to ROOM` takes the quickest passa
 
     tmp/speedroute examples/crater.map --budget 800
 
-If some trick's search doesn't finish, a pass along the planned route looks for shortcuts, for every trick at once. A shortcut is a passage that takes the trick and saves time between two pickups, perhaps by way of rooms that are off the route. That pass may take as many steps again, but usually needs far fewer.
-
 If the budget runs out, you get the best route that any of those searches found, and it isn't called fastest. Savings that aren't certain say "at least" or "about". An "about" can be far off either way, since it's measured from a route that may be slow. In trials, a map with 80 rooms and 26 pickups finished in a tenth of a second, and one with 144 rooms and 35 pickups didn't finish. Many optional pickups cost the most. If its first quick try finds no route, the search also tries collecting everything that it can before each point of no return. So a long game with a toll gets a route, though that one may take many more coins than you need.
+
+If some trick's search doesn't finish, a pass along the planned route looks for shortcuts, for every trick at once. A shortcut is a passage that takes the trick and saves time between two pickups, perhaps by way of rooms that are off the route. That pass may take as many steps again, but usually needs far fewer.
 
 | Exit code | Meaning |
 |-|-|
