@@ -600,6 +600,15 @@ test "a file that can't be read, or isn't text, isn't saved over" with scenarios
   })
 }
 
+test "a device is written to, whatever it holds" with scenarios {
+  with_tool(() => {
+    write_file("/dev/printer", "ready\n")
+    expect run_command("- --save /dev/printer", input: wall)
+      == CommandResult { stdout: wall_report }
+    expect read_file("/dev/printer") == "ready\ngo to cave way 2\ngo to vault\nOBJECTIVE idol\n"
+  })
+}
+
 test "a file that isn't a route is refused after the other mistakes, and before the search"
     with scenarios {
   with_tool(() => {

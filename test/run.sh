@@ -67,9 +67,7 @@ done
 expect_exit 0 "$PROGRAM" map --route - --save route < route
 expect_text out 'The planned route is yours.'
 
-# A device isn't read first.
 expect_exit 0 "$PROGRAM" map --save /dev/null
-expect_exit 0 "$PROGRAM" map --save /dev/zero
 
 ln -s loop loop
 mkfifo pipe
