@@ -37,7 +37,8 @@ spec fn is_countable(world: World, moves: [Move]) -> Bool {
 // The percentage is above her record, and with the trick at that, some route is quicker than
 // today's.
 pub spec fn is_beaten_at(world: World, trick: TrickId, percent: Percent, today: [Move]) -> Bool {
-  is_above(world.tricks[trick].rate, percent) and any rival: List<Move> {
+  record = world.tricks.get(Int(trick))?.rate else return false
+  is_above(record, percent) and any rival: List<Move> {
     is_legal(with_percent(world, trick, percent), rival)
       and is_quicker(world, trick, percent, rival, today)
   }
@@ -51,9 +52,10 @@ pub spec fn is_unbeaten_between(
   high: Int,
   today: [Move],
 ) -> Bool {
+  record = world.tricks.get(Int(trick))?.rate else return true
   every percent: Percent, rival: List<Move> {
     if low <= percent < high
-        and is_above(world.tricks[trick].rate, percent)
+        and is_above(record, percent)
         and is_countable(with_percent(world, trick, percent), rival) {
       not is_quicker(world, trick, percent, rival, today)
     }

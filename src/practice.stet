@@ -83,6 +83,7 @@ pub fn rank_tricks(world: World, route: Route, steps: Size) -> Plan {
 
   var tricks = List<TrickId>()
   for id: TrickId, trick in world.tricks {
+    invariant every listed in tricks { world.tricks.get(Int(listed))?.is_left_out == false }
     invariant every i in 0..Int(id) {
       if world.tricks[i].rate.landed < world.tricks[i].rate.attempts
           and not world.tricks[i].is_left_out {
@@ -99,6 +100,7 @@ pub fn rank_tricks(world: World, route: Route, steps: Size) -> Plan {
     invariant trials.size == at and every i in 0..at { trials[i].trick == tricks[i] }
     invariant every tried in trials {
       is_legal(with_percent(world, tried.trick, 100), tried.moves.value)
+        and any try_mastering(searched) returned given { searched == world and given == tried }
     }
 
     invariant is_best_found(world, today)
@@ -129,10 +131,14 @@ pub fn rank_tricks(world: World, route: Route, steps: Size) -> Plan {
       advice.has_true_note(world, today) and advice.has_lowest_note(world, today)
     }
 
-    best = trial.or_shortcuts(world, known.value, shortcuts, edit budget)
+    invariant every advice in ranking {
+      world.tricks.get(Int(advice.trick))?.is_left_out == false
+        and any advise(_, measured_from) returned given {
+          given == advice and measured_from == today
+        }
+    }
 
-    // This only makes the proof quicker.
-    prove any try_mastering(searched) returned tried { searched == world and tried == trial }
+    best = trial.or_shortcuts(world, known.value, shortcuts, edit budget)
     ranking.push(advise(world, today, best))
   }
 
