@@ -5,12 +5,13 @@ import server/scenarios {
   CommandResult, check_all_or_nothing, check_concurrent, main_host, read_file, read_file_bytes,
   run_command, start_command, write_file,
 }
+import ./end_to_end/helpers { move_column, refused, rows_under, run_with_route }
 import ./model { Sketch, timer }
+import ./sample_maps { clip_and_toll, crater, keep, keep_route, sky, two_tolls, wall, wall_report }
 import ./times
 
-const crater: [u8] = embed "../examples/crater.map"
-
-fn with_tool(scene: fn()) {
+// Runs the scene on a machine that has the tool and crater.map.
+pub fn with_tool(scene: fn()) {
   scenarios.run(main, autostart: false, () => {
     write_file("crater.map", crater)
     scene()
@@ -71,13 +72,6 @@ test "as the budget grows, it finds nothing, then a route, and only then the fas
       ("Fastest route", 0),
     ]
   })
-}
-
-// Returns the rows of the table under this heading, with single spaces.
-fn rows_under(heading: Str, output: Str) -> List<Text> {
-  lines = output.lines().map(line => line.words().list().join(" "))
-  top = lines.find_where(line => line.starts_with(heading)) else return []
-  copy lines[top + 1..].split_where(line => line.is_empty())[0]
 }
 
 fn expect_the_models_answer(sketch: Sketch) {
@@ -168,23 +162,10 @@ test "savings are hedged unless their searches finished" with scenarios {
 }
 
 test "a saving by another route is hedged until no better route is left" with scenarios {
-  map = """
-    room a, b, c, d
-    item coin
-    trick clip 0/5
-    start a with coin
-    finish d
-    passage a -> d 60
-    passage a -> b 1 trick clip
-    passage b -> c 1 spends coin
-    passage b -> c 2
-    passage c -> d 1 spends coin
-    passage c -> d 30
-    """
   with_tool(() => {
     var advice = List<Text>()
     for budget in 1..120 {
-      run = run_command("- --budget {budget}", input: map)
+      run = run_command("- --budget {budget}", input: clip_and_toll)
       if not run.stdout.starts_with("Fastest") { continue }
       after_route = run.stdout.cut_text("go to d").1 else panic("the route is one move")
       advice.push(after_route.words().list().join(" "))
@@ -203,20 +184,6 @@ test "a saving by another route is hedged until no better route is left" with sc
   })
 }
 
-// On a budget of 20, the search for the route pays the first toll and runs out. The one with the
-// hop mastered keeps the coin for the second toll, and that's quicker even at 50%.
-const two_tolls = """
-  room a, b, c
-  item coin
-  trick hop 1/2
-  start a with coin
-  finish c
-  passage a -> b 1 spends coin
-  passage a -> b 0.5 trick hop miss 2
-  passage b -> c 1 spends coin
-  passage b -> c 30
-  """
-
 test "a faster route that a trick's search comes across is the one that's printed" with scenarios {
   with_tool(() => {
     output = run_command("- --budget 20", input: two_tolls).stdout
@@ -232,10 +199,6 @@ test "says so when practice wouldn't help" with scenarios {
     expect run_command("-", input: map).stdout
       .ends_with("\n\nMastering any one trick wouldn't save time.\n")
   })
-}
-
-fn refused(message: Str) -> CommandResult {
-  CommandResult { exit_code: 2, stderr: "speedroute: {message}\n" }
 }
 
 test "bad input is refused with a reason" with scenarios {
@@ -277,69 +240,6 @@ test "a reader that goes away ends the tool with 141" with scenarios {
     process.close_output()
     expect process.wait_for_exit(1m) == 141
   })
-}
-
-const keep = """
-  room gate, hall, tower, loft, crypt
-  checkpoint gate reload 3
-  ability dash
-  item bomb max 2
-  trick parry 1/2
-  trick ledge 3/4
-  trick clip 1/5
-  start gate
-  finish gate
-  passage gate <-> hall 10
-  passage hall -> tower 20
-  passage hall -> tower 6 trick ledge miss 3
-  passage tower -> loft 1
-  passage loft -> hall 4
-  passage hall <-> crypt 30
-  passage hall <-> crypt 8 needs dash
-  passage hall -> crypt 4 trick clip miss 5
-  passage crypt -> tower 2 spends bomb
-  pickup boots in loft 2 gives dash
-  pickup bag in hall 4 gives 2 bomb
-  objective bell in tower 5
-  objective lich in crypt 15 trick parry miss 6
-  """
-
-const keep_route = """
-  # What I run today
-  go to hall
-  pick up bag
-  go to crypt
-  objective lich
-
-  go to tower   # through the wall
-  pick up bell
-  return to gate
-  """
-
-const sky = """
-  room hub, east, west
-  start hub
-  finish hub
-  passage hub <-> east 5
-  passage hub <-> west 7
-  objective sun in east 1
-  objective moon in west 2
-  """
-
-const wall = """
-  room yard, cave, vault
-  item bomb
-  start yard with 1 bomb
-  passage yard -> cave 4 spends bomb
-  passage yard -> cave 9
-  passage cave -> vault 3 spends bomb
-  objective idol in vault 2
-  """
-
-fn run_with_route(map: Str, route: Str, options: Str = "") -> CommandResult {
-  write_file("my.map", map)
-  write_file("my.route", route)
-  run_command("my.map --route my.route {options}".trim())
 }
 
 test "a slower route of her own is timed after the usual report" with scenarios {
@@ -480,18 +380,6 @@ test "a route that can't be read is refused" with scenarios {
     expect both.stderr.contains("the map and the route can't both be read from standard input")
   })
 }
-
-const wall_report = """
-  Fastest route
-  Time: 0:14.000 expected, 0:14.000 with no misses
-  Objectives: idol
-
-    Target     Takes  Move              Notes
-  0:09.000  0:09.000  go to cave way 2
-  0:12.000  0:03.000  go to vault       spends 1 bomb
-  0:14.000  0:02.000  OBJECTIVE idol
-
-  """
 
 test "a saved route is read back as her own, and can be saved over" with scenarios {
   with_tool(() => {
@@ -1150,16 +1038,6 @@ test "a way that's left out is no reason to number another, but counts in its nu
     expect move_column(run_command("- --without hop", input: map).stdout).words().list().join(" ")
       == "go to b way 2 go to c"
   })
-}
-
-// Returns the Move column of the first table, as a route.
-fn move_column(output: Str) -> Text {
-  lines = output.lines()
-  top = lines.find_where(line => line.trim().starts_with("Target ")) else return ""
-  from = lines[top].find_bytes("Move") else panic("it's in the heading")
-  to = lines[top].find_bytes("Notes") else panic("it's in the heading")
-  rows = lines[top + 1..].split_where(line => line.is_empty())[0]
-  rows.map(row => "{row[from..min(to, row.size)]}\n").join("")
 }
 
 // Returns how many of the tables had to number a way.

@@ -1,5 +1,6 @@
 import ./map_file
 import ./model
+import ./sample_maps { clip_and_toll }
 import ./world { PassageId }
 
 fn fastest_route(world: World) -> Route? {
@@ -131,22 +132,8 @@ test "whatever the budget, a saving is the model's if it's certain, and otherwis
 }
 
 test "a search that finds another route, and then runs out, isn't certain" {
-  // The clip leads to a toll road. A narrow sweep pays the first toll, and so can't pay the second.
-  text = """
-    room a, b, c, d
-    item coin
-    trick clip 0/5
-    start a with coin
-    finish d
-    passage a -> d 60
-    passage a -> b 1 trick clip
-    passage b -> c 1 spends coin
-    passage b -> c 2
-    passage c -> d 1 spends coin
-    passage c -> d 30
-    """
   var answers = List
-    .filled_by(200, steps => ranking_of(text, steps)[0])
+    .filled_by(200, steps => ranking_of(clip_and_toll, steps)[0])
     .map(advice => (advice.saving, advice.is_finished))
   answers.dedup()
   expect answers == [(0, false), (28_000, false), (56_000, true)]
