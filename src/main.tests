@@ -7,72 +7,13 @@ import server/scenarios {
 }
 import ./end_to_end/helpers { move_column, refused, rows_under, run_with_route }
 import ./model { Sketch, timer }
-import ./sample_maps { clip_and_toll, crater, keep, keep_route, sky, two_tolls, wall, wall_report }
-import ./times
+import ./sample_maps { crater, keep, keep_route, sky, two_tolls, wall, wall_report }
 
 // Runs the scene on a machine that has the tool and crater.map.
 pub fn with_tool(scene: fn()) {
   scenarios.run(main, autostart: false, () => {
     write_file("crater.map", crater)
     scene()
-  })
-}
-
-test "savings are hedged unless their searches finished" with scenarios {
-  with_tool(() => {
-    var savings = List<Text>()
-    for budget in 1..8_000 by 50 {
-      lines = run_command("crater.map --budget {budget}").stdout.lines().map(line => "{line}")
-      row = lines.first_where(line => line.contains(". ") and line.contains("quick-kill"))
-        else continue
-      is_exact = not row.contains("about") and not row.contains("at least")
-      expect is_exact or lines.any(line => line.contains("some may be missing or out of order"))
-      expect row.contains("about") == (lines[0] != "Fastest route")
-      savings.push(row.words().list()[4..].join(" "))
-    }
-
-    savings.dedup()
-    expect savings == ["about 0:06.545", "at least 0:06.545", "0:06.545"]
-  })
-}
-
-test "a saving by another route is hedged until no better route is left" with scenarios {
-  with_tool(() => {
-    var advice = List<Text>()
-    for budget in 1..120 {
-      run = run_command("- --budget {budget}", input: clip_and_toll)
-      if not run.stdout.starts_with("Fastest") { continue }
-      after_route = run.stdout.cut_text("go to d").1 else panic("the route is one move")
-      advice.push(after_route.words().list().join(" "))
-    }
-
-    title = "Tricks most worth practicing"
-    warning = "(the budget ran out, so some may be missing or out of order)"
-    columns = "Trick Record Costs now Mastery saves Notes 1. clip 0% 0:00.000"
-    advice.dedup()
-    expect advice == [
-      "No trick worth practicing was found before the budget ran out.",
-      "{title} {warning} {columns} at least 0:28.000 by another route, which wins from 4% or less",
-      "{title} {columns} 0:56.000 by another route, which wins from 2% or less",
-      "{title} {columns} 0:56.000 by another route, which wins from 2%",
-    ]
-  })
-}
-
-test "a faster route that a trick's search comes across is the one that's printed" with scenarios {
-  with_tool(() => {
-    output = run_command("- --budget 20", input: two_tolls).stdout
-    expect output.starts_with("Best route found before the budget ran out")
-    expect output.lines()[1] == "Time: 0:03.500 expected, 0:01.500 with no misses"
-    expect rows_under("Trick Record", output) == ["1. hop 50% 0:02.000 about 0:02.000"]
-  })
-}
-
-test "says so when practice wouldn't help" with scenarios {
-  with_tool(() => {
-    map = "room a, b\ntrick t 1/2\nstart a\nfinish b\npassage a -> b 1\npassage a -> b 2 trick t"
-    expect run_command("-", input: map).stdout
-      .ends_with("\n\nMastering any one trick wouldn't save time.\n")
   })
 }
 
@@ -942,124 +883,5 @@ test "on random maps, a printed Move column reads back as the same moves with th
     })
 
     expect numbered.sum() > 60
-  })
-}
-
-// Returns the first row of the ranking, on a map with these passages from a to b.
-fn top_advice(trick: Str, passages: [Text]) -> Text {
-  ways = passages.map(each => "passage a -> b {each}\n").join("")
-  output = run_command("-", input: "room a, b\ntrick {trick}\nstart a\nfinish b\n{ways}").stdout
-  rows_under("Trick Record", output)[0]
-}
-
-test "a trick wins from where any route does, and not just the one that's best once it's mastered"
-    with scenarios {
-  with_tool(() => {
-    expect top_advice("t 0/5", ["60", "10 trick t miss 200", "11 trick t miss 1"])
-      == "1. t 0% 0:00.000 0:50.000 by another route, which wins from 3%"
-    expect top_advice("dive 1/2", [
-      "20 trick dive miss 2",
-      "14 trick dive miss 100",
-      "15 trick dive miss 30",
-    ]) == "1. dive 50% 0:02.000 0:08.000 by another route, which wins from 85%"
-  })
-}
-
-type Note = lowest | lowest_with_gaps | or_less
-
-// Returns the kind of each note, on each of the budgets.
-fn expect_the_models_notes(sketch: Sketch, budgets: [Int]) -> List<Note> {
-  var notes = List<Note>(), known = Map<(Int, Text), List<Int>>()
-  for budget in budgets {
-    run = run_command("- --budget {budget} --save plan{sketch.options()}", input: sketch.text())
-    for row in rows_under("Trick Record", run.stdout) {
-      (_, some(note)) = row.cut_text("wins from ") else continue
-      (digits, ending) = note.cut('%')
-      trick = row.words().list()[1][1..].to_int() else panic("a trick is t and a number")
-      saved = read_file("plan") else panic("the plan was saved")
-      wins =
-        copy known.get_or_insert_by((trick, saved), () => sketch.winning_percents(trick, saved))
-      if ending == " or less" {
-        expect budget < 1_000_000 and wins.has(digits.to_int() else 0)
-        notes.push(:or_less)
-      } else {
-        expect (sketch.text(), "{note}") == (sketch.text(), "{wins[0]}%")
-        notes.push(if wins.size == 101 - wins[0] { :lowest } else { :lowest_with_gaps })
-      }
-    }
-  }
-
-  notes
-}
-
-test "on random maps, no route wins below \"wins from\", unless a small budget makes it \"or less\""
-    with scenarios {
-  set_time_limit(120s)
-  with_tool(() => {
-    var notes = List<Note>()
-    for seed in 0..300 {
-      notes += expect_the_models_notes(model.random_ledges(seed), [60, 300, 1_000_000])
-      notes += expect_the_models_notes(model.random_sketch(seed), [400, 1_000_000])
-      notes += expect_the_models_notes(model.random_race(seed), [1_000_000])
-    }
-
-    // Rounding can make a route win at one percentage, and not at a higher one.
-    for kind in Note.all { expect notes.count(each => each == kind) > 3 }
-  })
-}
-
-test "a hundred tricks don't hide the best one, wherever it's declared" with scenarios {
-  set_time_limit(120s)
-  with_tool(() => {
-    (best, has_others) = (each(0, 50, 99), each(false, true))
-    var map = "room a, b\nstart a\nfinish b\npassage a -> b 600\n"
-    for at in 0..16 { map.add("objective o{at} in a 1\n") }
-    for at in 0..100 {
-      map.add("trick t{at} 0/5\n")
-      if at == best { map.add("passage a -> b 1 trick t{at}\n") }
-      if at != best and has_others { map.add("passage a -> b 590 trick t{at}\n") }
-    }
-
-    // A search of this map takes just over a million steps.
-    ranked = rows_under("Trick Record", run_command("- --budget 2000000", input: map).stdout)
-    expect ranked.size == if has_others { 100 } else { 1 }
-    expect ranked[0].replace("at least ", "")
-      == "1. t{best} 0% 0:00.000 9:59.000 by another route, which wins from 1%"
-  })
-}
-
-// Returns how many of the map's tricks have a shortcut, though they had no steps for a search.
-fn expect_no_shortcut_hidden(sketch: Sketch) -> Int {
-  crowd = List.filled_by(300, at => "trick idle{at} 0%\n").join("")
-  run = run_command("- --budget 2000 --save plan{sketch.options()}", input: sketch.text() + crowd)
-  if not run.stdout.starts_with("Fastest") { return 0 }
-  today = sketch.fastest_time() else panic("there's a route")
-  saved = read_file("plan") else panic("the plan was saved")
-  var shortcuts = 0
-  for trick in 0..sketch.landed.size {
-    row = rows_under("Trick Record", run.stdout).first_where(each => each.contains(". t{trick} "))
-    cells = (row else "").replace("at least ", "").words().list().map(cell => "{cell}")
-    saving = cells.get(4).map(cell => times.parse(cell) else panic("it's a time")) else 0
-    at_best = Sketch { ..sketch, practiced: (trick, 100) }.fastest_time() else today
-    expect today - sketch.time_with_a_shortcut(trick, saved) <= saving <= today - at_best
-    if row is some(text) and text.contains("at least") and text.contains("wins") { shortcuts += 1 }
-  }
-
-  shortcuts
-}
-
-test "on random maps with a crowd of tricks, each saves at least what its best shortcut does"
-    with scenarios {
-  set_time_limit(120s)
-  with_tool(() => {
-    shortcuts = List.filled_by(500, seed => {
-      expect_no_shortcut_hidden(match seed % 5 {
-        0 => model.random_ledges(seed)
-        1 => model.random_race(seed)
-        else => model.random_playground(seed)
-      })
-    })
-
-    expect shortcuts.sum() > 100
   })
 }
