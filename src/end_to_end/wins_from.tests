@@ -1,10 +1,10 @@
 // The "wins from" note on a trick that pays by another route.
-// Returns the first row of the ranking, on a map with these passages from a to b.
 import server/scenarios { read_file, run_command }
 import ../main { with_tool }
 import ../model { Sketch }
 import ./helpers { rows_under }
 
+// Returns the first row of the ranking, on a map with these passages from a to b.
 fn top_advice(trick: Str, passages: [Text]) -> Text {
   ways = passages.map(each => "passage a -> b {each}\n").join("")
   output = run_command("-", input: "room a, b\ntrick {trick}\nstart a\nfinish b\n{ways}").stdout
