@@ -1,5 +1,6 @@
 import ./map_file
 import ./model { Sketch }
+import ./random_maps { random_quest, random_sketch }
 import ./search { search }
 
 fn bound_of(world: World, waypoint_limit: Size) -> Bound? {
@@ -50,7 +51,7 @@ test "there's no bound if there's plainly no route" {
 test "never says more than is really left, anywhere along a fastest route" {
   waypoint_limit = each(0, 1, 2, max_waypoints)
   for seed in 2_000..3_000 {
-    sketch = model.random_sketch(seed)
+    sketch = random_sketch(seed)
     total = sketch.fastest_time() else continue
     world = map_file.parse(sketch.text())
     var budget = Budget.new(1_000_000)
@@ -97,17 +98,17 @@ fn expect_never_too_high(sketch: Sketch, waypoint_limits: [Size]) {
 
 test "never says more than is really left, wherever she can get to" {
   for seed in 7_000..9_000 {
-    expect_never_too_high(model.random_sketch(seed), [0, 1, 2, 3, max_waypoints])
+    expect_never_too_high(random_sketch(seed), [0, 1, 2, 3, max_waypoints])
   }
 }
 
 test "never says more than is really left, on generated maps" (seed: u32) {
-  expect_never_too_high(model.random_sketch(seed), [0, 2, max_waypoints])
+  expect_never_too_high(random_sketch(seed), [0, 2, max_waypoints])
 }
 
 test "never says more than is really left, with more goals than waypoints" {
   set_time_limit(120s)
   for seed in 0..16 {
-    expect_never_too_high(model.random_quest(seed), [0, 5, max_waypoints])
+    expect_never_too_high(random_quest(seed), [0, 5, max_waypoints])
   }
 }

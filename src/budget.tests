@@ -3,7 +3,7 @@
 import random
 import tasks
 import ./map_file
-import ./model
+import ./random_maps { random_market, random_quest, random_sketch, random_toll_road }
 import ./search { search }
 
 const steps = 200_000
@@ -29,7 +29,7 @@ fn lines(count: Size, line: fn(Size) -> Text) -> Text {
 }
 
 test "a thousand abilities don't slow down each step" {
-  expect_work_in_proportion(lines(1_000, at => "ability f{at}") + model.random_toll_road(1).text())
+  expect_work_in_proportion(lines(1_000, at => "ability f{at}") + random_toll_road(1).text())
 }
 
 // The ways that a map can name a great many things.
@@ -52,12 +52,8 @@ fn Clutter.around(self, text: Str) -> Text {
 test "however many things a map names, the work is in proportion to the steps" {
   set_time_limit(120s)
   (clutter, seed) = (each(Clutter.all), each(0..3))
-  sketch = each(
-    model.random_sketch(seed),
-    model.random_toll_road(seed),
-    model.random_market(seed),
-    model.random_quest(seed),
-  )
+  sketch =
+    each(random_sketch(seed), random_toll_road(seed), random_market(seed), random_quest(seed))
   expect_work_in_proportion(clutter.around(sketch.text()))
 }
 
@@ -65,7 +61,7 @@ test "however many things a map names, it has the model's fastest time" {
   set_time_limit(120s)
   clutter = each(Clutter.all)
   for seed in 0..6 {
-    for sketch in [model.random_sketch(seed), model.random_toll_road(seed)] {
+    for sketch in [random_sketch(seed), random_toll_road(seed)] {
       var budget = Budget.new(100_000_000)
       outcome = search(map_file.parse(clutter.around(sketch.text())), edit budget)
       expect outcome.is_finished and outcome.route?.expected_time() == sketch.fastest_time()

@@ -1,5 +1,6 @@
 import ./map_file
 import ./model
+import ./random_maps { random_sketch }
 import ./sample_maps { clip_and_toll }
 import ./world { PassageId }
 
@@ -86,7 +87,7 @@ test "an earlier trick's saving is measured from a route that a later trick's se
 test "each saving is the model's, on random maps" {
   var reroutes = 0
   for seed in 3_000..6_000 {
-    sketch = model.random_sketch(seed)
+    sketch = random_sketch(seed)
     today = sketch.fastest_time() else continue
     ranking = ranking_of(sketch.text())
     expect ranking.size == sketch.landed.count(landed => landed < model.attempts)
@@ -105,7 +106,7 @@ test "each saving is the model's, on random maps" {
 test "whatever the budget, a saving is the model's if it's certain, and otherwise no more" {
   var uncertain_reroutes = 0
   for seed in 6_000..6_600 {
-    sketch = model.random_sketch(seed)
+    sketch = random_sketch(seed)
     today = sketch.fastest_time() else continue
     world = map_file.parse(sketch.text())
     route = fastest_route(world) else panic("the model found a route")

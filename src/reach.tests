@@ -1,5 +1,5 @@
 import ./map_file
-import ./model
+import ./random_maps { random_quest, random_sketch }
 import ./world { Terms }
 
 const dungeon = """
@@ -61,7 +61,7 @@ fn can_do(world: World, inventory: Inventory, terms: Terms) -> Bool {
 
 test "reaches just what trying everything again and again would, on random maps" {
   for seed in 0..1_000 {
-    sketch = if seed < 20 { model.random_quest(seed) } else { model.random_sketch(seed) }
+    sketch = if seed < 20 { random_quest(seed) } else { random_sketch(seed) }
     world = map_file.parse(sketch.text())
     for id in 0..=world.pickups.size {
       without = if id < world.pickups.size { some(PickupId(id)) } else { none }

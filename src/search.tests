@@ -1,6 +1,6 @@
 import random
 import ./map_file
-import ./model
+import ./random_maps { random_market, random_sketch, random_toll_road }
 
 fn search_with(steps: Size, text: Str) -> Outcome {
   var budget = Budget.new(steps)
@@ -124,7 +124,7 @@ test "too small a budget is never finished, and a larger one only improves the r
 test "finds the model's fastest time on random maps" {
   var with_route = 0, with_return = 0
   for seed in 0..2_000 {
-    sketch = model.random_sketch(seed)
+    sketch = random_sketch(seed)
     outcome = search_with(10_000_000, sketch.text())
     expect outcome.is_finished
     expect (seed, outcome.route?.expected_time()) == (seed, sketch.fastest_time())
@@ -140,7 +140,7 @@ test "finds the model's fastest time on random maps" {
 
 test "finds the model's fastest time on maps that overfill the narrow sweeps" {
   for seed in 0..40 {
-    for sketch in [model.random_toll_road(seed), model.random_market(seed)] {
+    for sketch in [random_toll_road(seed), random_market(seed)] {
       outcome = search_with(10_000_000, sketch.text())
       expect outcome.is_finished
       expect (seed, outcome.route?.expected_time()) == (seed, sketch.fastest_time())
@@ -149,7 +149,7 @@ test "finds the model's fastest time on maps that overfill the narrow sweeps" {
 }
 
 test "whatever the budget, only the fastest time is called finished" (seed: u32, steps: u8) {
-  sketch = model.random_sketch(seed)
+  sketch = random_sketch(seed)
   outcome = search_with(Int(steps) * 4, sketch.text())
   if outcome.is_finished {
     expect outcome.route?.expected_time() == sketch.fastest_time()

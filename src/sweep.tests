@@ -1,5 +1,6 @@
 import ./map_file
 import ./model { Sketch }
+import ./random_maps { random_market, random_sketch, random_toll_road }
 
 // Makes one sweep of each width, with no route to beat, and expects the model's time from each that
 // says it tried everything. Returns the widest one that missed that time.
@@ -20,13 +21,13 @@ fn widest_miss(sketch: Sketch) -> Int {
 }
 
 test "a sweep that loses the fastest route to a full room says so" {
-  expect List.filled_by(40, seed => widest_miss(model.random_toll_road(seed))).has(64)
+  expect List.filled_by(40, seed => widest_miss(random_toll_road(seed))).has(64)
 }
 
 test "a sweep that loses the fastest route to a full layer says so" {
-  expect List.filled_by(40, seed => widest_miss(model.random_market(seed))).has(64)
+  expect List.filled_by(40, seed => widest_miss(random_market(seed))).has(64)
 }
 
 test "a sweep of any map is only complete if it has the fastest time" (seed: u32) {
-  _ = widest_miss(model.random_sketch(seed))
+  _ = widest_miss(random_sketch(seed))
 }

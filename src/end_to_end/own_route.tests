@@ -2,6 +2,7 @@
 import server/scenarios { CommandResult, read_file, run_command, write_file }
 import ../main { with_tool }
 import ../model { Sketch, timer }
+import ../random_maps { random_race, random_sketch }
 import ../sample_maps { keep, keep_route, sky, wall }
 import ./helpers { refused, rows_under, run_with_route }
 
@@ -195,13 +196,11 @@ fn compare_random_routes(count: Size, sketch_of: fn(Int) -> Sketch) -> Int {
 test "on random maps, her route is judged, compared and saved as the model says, on any budget"
     with scenarios {
   set_time_limit(120s)
-  with_tool(() => {
-    expect compare_random_routes(1_600, model.random_sketch) > 100
-  })
+  with_tool(() => { expect compare_random_routes(1_600, random_sketch) > 100 })
 }
 
 test "on random maps with tricks left out, her route is judged, compared and saved as the model says"
     with scenarios {
   set_time_limit(120s)
-  with_tool(() => { expect compare_random_routes(1_200, model.random_race) > 50 })
+  with_tool(() => { expect compare_random_routes(1_200, random_race) > 50 })
 }

@@ -2,6 +2,7 @@
 import server/scenarios { CommandResult, run_command }
 import ../main { with_tool }
 import ../model { Sketch, timer }
+import ../random_maps { random_quest, random_race, random_sketch }
 import ./helpers { rows_under }
 
 test "prints the example's route and its tricks" with scenarios {
@@ -124,14 +125,14 @@ fn expect_the_models_answer(sketch: Sketch) {
 test "on random maps, she can run the route as it's printed, and the savings are the model's"
     with scenarios {
   with_tool(() => {
-    for seed in 10_000..10_600 { expect_the_models_answer(model.random_sketch(seed)) }
-    for seed in 0..4 { expect_the_models_answer(model.random_quest(seed)) }
+    for seed in 10_000..10_600 { expect_the_models_answer(random_sketch(seed)) }
+    for seed in 0..4 { expect_the_models_answer(random_quest(seed)) }
   })
 }
 
 test "on random maps with tricks left out, the route and the savings are the model's"
     with scenarios {
   with_tool(() => {
-    for seed in 20_000..20_600 { expect_the_models_answer(model.random_race(seed)) }
+    for seed in 20_000..20_600 { expect_the_models_answer(random_race(seed)) }
   })
 }

@@ -2,6 +2,7 @@
 import server/scenarios { read_file, run_command }
 import ../main { with_tool }
 import ../model { Sketch }
+import ../random_maps { random_ledges, random_playground, random_race }
 import ../sample_maps { clip_and_toll, two_tolls }
 import ../times
 import ./helpers { rows_under }
@@ -110,9 +111,9 @@ test "on random maps with a crowd of tricks, each saves at least what its best s
   with_tool(() => {
     shortcuts = List.filled_by(500, seed => {
       expect_no_shortcut_hidden(match seed % 5 {
-        0 => model.random_ledges(seed)
-        1 => model.random_race(seed)
-        else => model.random_playground(seed)
+        0 => random_ledges(seed)
+        1 => random_race(seed)
+        else => random_playground(seed)
       })
     })
 

@@ -2,6 +2,7 @@
 import server/scenarios { CommandResult, read_file, run_command, write_file }
 import ../main { with_tool }
 import ../model { Sketch }
+import ../random_maps { random_race, random_sketch, random_toll_road }
 import ./helpers { move_column, rows_under, run_with_route }
 
 const bomb = """
@@ -93,9 +94,9 @@ test "on random maps, a printed Move column reads back as the same moves with th
     numbered = List.filled_by(600, seed => {
       expect_each_table_to_read_back(
         match seed % 10 {
-          0 => model.random_toll_road(seed)
-          1..=5 => model.random_sketch(seed)
-          else => model.random_race(seed)
+          0 => random_toll_road(seed)
+          1..=5 => random_sketch(seed)
+          else => random_race(seed)
         },
         seed,
       )

@@ -2,6 +2,7 @@
 import server/scenarios { read_file, run_command }
 import ../main { with_tool }
 import ../model { Sketch }
+import ../random_maps { random_ledges, random_race, random_sketch }
 import ./helpers { rows_under }
 
 // Returns the first row of the ranking, on a map with these passages from a to b.
@@ -57,9 +58,9 @@ test "on random maps, no route wins below \"wins from\", unless a small budget m
   with_tool(() => {
     var notes = List<Note>()
     for seed in 0..300 {
-      notes += expect_the_models_notes(model.random_ledges(seed), [60, 300, 1_000_000])
-      notes += expect_the_models_notes(model.random_sketch(seed), [400, 1_000_000])
-      notes += expect_the_models_notes(model.random_race(seed), [1_000_000])
+      notes += expect_the_models_notes(random_ledges(seed), [60, 300, 1_000_000])
+      notes += expect_the_models_notes(random_sketch(seed), [400, 1_000_000])
+      notes += expect_the_models_notes(random_race(seed), [1_000_000])
     }
 
     // Rounding can make a route win at one percentage, and not at a higher one.

@@ -2,6 +2,7 @@
 import server/scenarios { CommandResult, read_file, run_command, write_file }
 import ../main { with_tool }
 import ../model { Sketch }
+import ../random_maps { random_race }
 import ./helpers { refused, run_with_route }
 
 test "a trick that's left out is off the route, and isn't ranked" with scenarios {
@@ -290,7 +291,7 @@ test "on random maps, the report is the one for a map that never had those trick
   with_tool(() => {
     var reroutes = 0
     for seed in 30_000..30_600 {
-      sketch = model.random_race(seed)
+      sketch = random_race(seed)
       run = run_command("-{sketch.options()}", input: sketch.text())
       var lines = run.stdout.split('\n').list()
       expect lines.remove(1).starts_with("Without: ")
