@@ -22,6 +22,12 @@ pub data Sketch {
   practiced: (Int, Int)? = none,  // a trick, and a percentage to use in place of its record
 }
 
+pub fn Sketch.with_percent(self, trick: Int, percent: Int) -> Sketch {
+  Sketch { ..self, practiced: (trick, percent) }
+}
+
+pub fn Sketch.with_mastered(self, trick: Int) -> Sketch { @with_percent(trick, 100) }
+
 pub fn Sketch.text(self) -> Text {
   var text = "ability dash, hook\nitem bomb max 2\nitem coin\n"
   for trick, landed in @landed { text.add("trick t{trick} {landed}/{attempts}\n") }
@@ -307,7 +313,7 @@ fn Sketch.walks(self, here: Position, to: Int) -> List<(Position, Int, Action)?>
 pub fn Sketch.winning_percents(self, trick: Int, saved: Str) -> List<Int> {
   List.filled_by(101, percent => percent).filter(percent => {
     if percent * attempts <= @landed[trick] * 100 { return false }
-    practiced = Sketch { ..self, practiced: (trick, percent) }
+    practiced = @with_percent(trick, percent)
     :timed(plan) = practiced.judge(saved) else panic("practice closes no way")
     practiced.fastest_time() is some(time) and time < plan.clock
   })
@@ -316,8 +322,7 @@ pub fn Sketch.winning_percents(self, trick: Int, saved: Str) -> List<Int> {
 // Returns the least time for a saved route with the trick mastered, if one door that takes the
 // trick may replace any stretch of it that has no pickup.
 pub fn Sketch.time_with_a_shortcut(self, trick: Int, saved: Str) -> Int {
-  (lines, mastered) =
-    (saved.lines().map(line => "{line}"), Sketch { ..self, practiced: (trick, 100) })
+  (lines, mastered) = (saved.lines().map(line => "{line}"), @with_mastered(trick))
   var routes = List<List<Text>>(), run = @new_run()
   routes.push(lines)
   for from, line in lines {

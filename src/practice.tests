@@ -92,10 +92,9 @@ test "each saving is the model's, on random maps" {
     ranking = ranking_of(sketch.text())
     expect ranking.size == sketch.landed.count(landed => landed < model.attempts)
     for advice in ranking {
-      var practiced = copy sketch
-      practiced.landed[Int(advice.trick)] = model.attempts
+      mastered = sketch.with_mastered(Int(advice.trick))
       expect advice.is_finished
-      expect (seed, some(today - advice.saving)) == (seed, practiced.fastest_time())
+      expect (seed, some(today - advice.saving)) == (seed, mastered.fastest_time())
       if advice.wins_from is not none { reroutes += 1 }
     }
   }
@@ -111,9 +110,8 @@ test "whatever the budget, a saving is the model's if it's certain, and otherwis
     world = map_file.parse(sketch.text())
     route = fastest_route(world) else panic("the model found a route")
     for trick in 0..sketch.landed.size {
-      var practiced = copy sketch
-      practiced.landed[trick] = model.attempts
-      saving = today - (practiced.fastest_time() else panic("practice closes no way"))
+      mastered = sketch.with_mastered(trick)
+      saving = today - (mastered.fastest_time() else panic("practice closes no way"))
       for steps in 0..600 by 10 {
         var budget = Budget.new(steps)
         trial = try_mastering(world, TrickId(trick), Frozen.of(route.moves()), edit budget)

@@ -108,9 +108,8 @@ fn expect_the_models_answer(sketch: Sketch) {
 
   var savings = List<(Int, Text)>()
   for trick in 0..sketch.landed.size {
-    var practiced = copy sketch
-    practiced.landed[trick] = model.attempts
-    saving = fastest - (practiced.fastest_time() else panic("practice closes no way"))
+    mastered = sketch.with_mastered(trick)
+    saving = fastest - (mastered.fastest_time() else panic("practice closes no way"))
     if saving > 0 { savings.push((saving, "t{trick} {timer(saving)}")) }
   }
 

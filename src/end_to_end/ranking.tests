@@ -97,7 +97,7 @@ fn expect_no_shortcut_hidden(sketch: Sketch) -> Int {
     row = rows_under("Trick Record", run.stdout).first_where(each => each.contains(". t{trick} "))
     cells = (row else "").replace("at least ", "").words().list().map(cell => "{cell}")
     saving = cells.get(4).map(cell => times.parse(cell) else panic("it's a time")) else 0
-    at_best = Sketch { ..sketch, practiced: (trick, 100) }.fastest_time() else today
+    at_best = sketch.with_mastered(trick).fastest_time() else today
     expect today - sketch.time_with_a_shortcut(trick, saved) <= saving <= today - at_best
     if row is some(text) and text.contains("at least") and text.contains("wins") { shortcuts += 1 }
   }
