@@ -26,6 +26,14 @@ test "bad input is refused with a reason" with scenarios {
   })
 }
 
+test "only a map's first mistake is reported" with scenarios {
+  map = "room a, b\nability dash\n\nstart a with dash\npassage a -> b 1 spends dash\nfinish c\n"
+  with_tool(() => {
+    expect run_command("-", input: map)
+      == refused(`line 5: "dash" is an ability, so it can be needed but not spent`)
+  })
+}
+
 test "the help offers - only for input" with scenarios {
   with_tool(() => {
     help = run_command("--help").stdout

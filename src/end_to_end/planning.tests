@@ -42,6 +42,43 @@ test "prints the example's route and its tricks" with scenarios {
   })
 }
 
+test "a target can pass an hour, and a record with any miss isn't shown as 100%" with scenarios {
+  map = """
+    room camp, dunes, tomb, crypt
+    item bomb max 2
+    trick slide 999/1000
+    start camp with 1 bomb
+    passage camp -> dunes 59:30 trick slide miss 16:39
+    passage dunes -> tomb 10 spends 2 bomb
+    passage tomb -> crypt 5 spends bomb
+    passage tomb -> crypt 1:00
+    passage dunes -> tomb 2:00
+    pickup crate in dunes 2.5 gives 2 bomb
+    objective mask in crypt 4
+    """
+  with_tool(() => {
+    expect run_command("-", input: map) == CommandResult {
+      stdout: """
+        Fastest route
+        Time: 1:00:47.500 expected, 1:00:46.500 with no misses
+        Objectives: mask
+
+             Target      Takes  Move            Notes
+          59:31.000  59:31.000  go to dunes     slide at >99%, retries 0:01.000
+          59:33.500   0:02.500  pick up crate   gives 2 bomb
+          59:43.500   0:10.000  go to tomb      spends 2 bomb
+        1:00:43.500   1:00.000  go to crypt
+        1:00:47.500   0:04.000  OBJECTIVE mask
+
+        Tricks most worth practicing
+            Trick  Record  Costs now  Mastery saves  Notes
+        1.  slide    >99%   0:01.000       0:01.000
+
+        """,
+    }
+  })
+}
+
 test "a route can be empty" with scenarios {
   with_tool(() => {
     expect run_command("-", input: "room a\nstart a\nfinish a") == CommandResult {
@@ -66,6 +103,27 @@ test "if there's no route, it says what's in the way" with scenarios {
   })
 }
 
+test "if one key would have to open two doors, no route exists" with scenarios {
+  map = """
+    room a, b, c
+    item key
+    start a with key
+    finish c
+    passage a -> b 1 spends key
+    passage b -> c 1 spends key
+    """
+  with_tool(() => {
+    expect run_command("-", input: map) == CommandResult {
+      exit_code: 1,
+      stdout: """
+        No route exists
+        Look for too few items, or a one-way passage with no way back.
+
+        """,
+    }
+  })
+}
+
 test "as the budget grows, it finds nothing, then a route, and only then the fastest"
     with scenarios {
   with_tool(() => {
@@ -82,6 +140,47 @@ test "as the budget grows, it finds nothing, then a route, and only then the fas
       ("Best route found before the budget ran out (a larger --budget may beat it)", 0),
       ("Fastest route", 0),
     ]
+  })
+}
+
+test "if the budget runs out before a toll is paid, the route takes every coin" with scenarios {
+  var map = "room l0, l1, l2, l3, l4\nitem coin\nstart l0\n"
+  for level in 0..4 {
+    map.add("passage l{level} -> l{level + 1} 30\n")
+    for time in 1..=3 {
+      map.add("pickup c{level}-{time} in l{level} {time} gives coin\n")
+    }
+  }
+
+  map.add("objective gate in l4 5 spends 10 coin\n")
+  with_tool(() => {
+    expect run_command("- --budget 4000", input: map) == CommandResult {
+      stdout: """
+        Best route found before the budget ran out (a larger --budget may beat it)
+        Time: 2:29.000 expected, 2:29.000 with no misses
+        Objectives: gate
+
+          Target     Takes  Move            Notes
+        0:01.000  0:01.000  pick up c0-1    gives 1 coin
+        0:03.000  0:02.000  pick up c0-2    gives 1 coin
+        0:06.000  0:03.000  pick up c0-3    gives 1 coin
+        0:36.000  0:30.000  go to l1
+        0:37.000  0:01.000  pick up c1-1    gives 1 coin
+        0:39.000  0:02.000  pick up c1-2    gives 1 coin
+        0:42.000  0:03.000  pick up c1-3    gives 1 coin
+        1:12.000  0:30.000  go to l2
+        1:13.000  0:01.000  pick up c2-1    gives 1 coin
+        1:15.000  0:02.000  pick up c2-2    gives 1 coin
+        1:18.000  0:03.000  pick up c2-3    gives 1 coin
+        1:48.000  0:30.000  go to l3
+        1:49.000  0:01.000  pick up c3-1    gives 1 coin
+        1:51.000  0:02.000  pick up c3-2    gives 1 coin
+        1:54.000  0:03.000  pick up c3-3    gives 1 coin
+        2:24.000  0:30.000  go to l4
+        2:29.000  0:05.000  OBJECTIVE gate  spends 10 coin
+
+        """,
+    }
   })
 }
 

@@ -1,5 +1,5 @@
 // The ranking of tricks, above all when the budget runs out.
-import server/scenarios { read_file, run_command }
+import server/scenarios { CommandResult, read_file, run_command }
 import ../main { with_tool }
 import ../model { Sketch }
 import ../random_maps { random_ledges, random_playground, random_race }
@@ -62,6 +62,41 @@ test "a faster route that a trick's search comes across is the one that's printe
     expect output.starts_with("Best route found before the budget ran out")
     expect output.lines()[1] == "Time: 0:03.500 expected, 0:01.500 with no misses"
     expect rows_under("Trick Record", output) == ["1. hop 50% 0:02.000 about 0:02.000"]
+  })
+}
+
+test "a trick with no steps for a search saves what its shortcuts add up to" with scenarios {
+  var map = """
+    room a, b, c, d, side
+    trick clip 0/5
+    start a
+    finish d
+    passage a -> b 100
+    passage b -> c 100
+    passage c -> d 100
+    passage a -> b 40 trick clip miss 60
+    passage c -> side 10
+    passage side -> d 20 trick clip miss 60
+    """
+  for at in 0..30 { map.add("\ntrick idle{at} 0/5") }
+
+  with_tool(() => {
+    expect run_command("- --budget 300", input: map) == CommandResult {
+      stdout: """
+        Fastest route
+        Time: 5:00.000 expected, 5:00.000 with no misses
+
+          Target     Takes  Move     Notes
+        1:40.000  1:40.000  go to b
+        3:20.000  1:40.000  go to c
+        5:00.000  1:40.000  go to d
+
+        Tricks most worth practicing (the budget ran out, so some may be missing or out of order)
+            Trick  Record  Costs now      Mastery saves  Notes
+        1.  clip       0%   0:00.000  at least 2:10.000  by another route, which wins from 49% or less
+
+        """,
+    }
   })
 }
 

@@ -82,6 +82,26 @@ test "if the route can't be saved, the report is still printed" with scenarios {
   })
 }
 
+test "a file in a missing folder isn't refused before the search" with scenarios {
+  map = "room a, b\ntrick hop 1/2\nstart a\nfinish b\npassage a -> b 1\npassage a -> b 2 trick hop"
+  with_tool(() => {
+    expect run_command("- --save missing/best.route", input: map) == CommandResult {
+      exit_code: 3,
+      stdout: """
+        Fastest route
+        Time: 0:01.000 expected, 0:01.000 with no misses
+
+          Target     Takes  Move     Notes
+        0:01.000  0:01.000  go to b
+
+        Mastering any one trick wouldn't save time.
+
+        """,
+      stderr: "speedroute: the route wasn't saved: \"missing/best.route\": no such file or folder\n",
+    }
+  })
+}
+
 test "her route is replaced whole or not at all, whatever fails" with scenarios {
   with_tool(() => {
     write_file("keep.map", keep)

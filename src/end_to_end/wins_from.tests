@@ -1,5 +1,5 @@
 // The "wins from" note on a trick that pays by another route.
-import server/scenarios { read_file, run_command }
+import server/scenarios { CommandResult, read_file, run_command }
 import ../main { with_tool }
 import ../model { Sketch }
 import ../random_maps { random_ledges, random_race, random_sketch }
@@ -22,6 +22,34 @@ test "a trick wins from where any route does, and not just the one that's best o
       "14 trick dive miss 100",
       "15 trick dive miss 30",
     ]) == "1. dive 50% 0:02.000 0:08.000 by another route, which wins from 85%"
+  })
+}
+
+test "with too few steps to search, a note is for the route that mastery gives" with scenarios {
+  map = """
+    room a, b
+    trick t 0/5
+    start a
+    finish b
+    passage a -> b 60
+    passage a -> b 10 trick t miss 200
+    passage a -> b 11 trick t miss 1
+    """
+  with_tool(() => {
+    expect run_command("- --budget 18", input: map) == CommandResult {
+      stdout: """
+        Fastest route
+        Time: 1:00.000 expected, 1:00.000 with no misses
+
+          Target     Takes  Move     Notes
+        1:00.000  1:00.000  go to b
+
+        Tricks most worth practicing
+            Trick  Record  Costs now  Mastery saves  Notes
+        1.  t          0%   0:00.000       0:50.000  by another route, which wins from 81% or less
+
+        """,
+    }
   })
 }
 

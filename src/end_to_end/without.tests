@@ -261,6 +261,14 @@ test "her route is refused if it takes a trick that's left out, and isn't saved 
   })
 }
 
+test "the line that takes a trick that's left out is counted with her comments" with scenarios {
+  map = "room a, b\ntrick hop 1/2\nstart a\nfinish b\npassage a -> b 1\npassage a -> b 2 trick hop"
+  with_tool(() => {
+    expect run_with_route(map, "# my run\ngo to b way 2\n", "--without hop")
+      == refused("route line 2: that way to b takes the trick hop (you've left it out)")
+  })
+}
+
 test "a route that's saved with a trick left out is the same moves once it's allowed"
     with scenarios {
   with_tool(() => {
