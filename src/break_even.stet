@@ -1,14 +1,15 @@
 // Finds how often she has to land a trick before another route beats the planned one.
 import ./budget { Budget }
 import ./legality { is_legal }
+import ./mastery {
+  Percent, practice_closes_no_way, practice_slows_no_route, with_mastered, with_percent,
+}
 import ./optimality { time_taken }
 import ./rates { Rate }
 import ./route { max_time }
 import ./search { had_safe_bounds, search }
 import ./times { Millis }
-import ./world { Move, Trick, TrickId, World }
-
-pub type Percent = Int where 1 <= it <= 100
+import ./world { Move, TrickId, World }
 
 // Some route beats the planned one at this percentage. Unless it's known to be the lowest above her
 // record, one may at a lower percentage too.
@@ -66,7 +67,7 @@ pub spec fn is_unbeaten_between(
 pub fn break_even(world: World, trick: TrickId, today: [Move], rival: [Move]) -> Percent {
   claim is_above(world.tricks[trick].rate, result)
     and is_quicker(world, trick, result, rival, today)
-  claim if is_legal(with_percent(world, trick, 100), rival) {
+  claim if is_legal(with_mastered(world, trick), rival) {
     is_beaten_at(world, trick, result, today)
   }
 
@@ -78,7 +79,7 @@ pub fn break_even(world: World, trick: TrickId, today: [Move], rival: [Move]) ->
 
   (planned, other) = (Timing.new(world, trick, today), Timing.new(world, trick, rival))
   for percent in first_above(world.tricks[trick].rate)..=100 {
-    proof practice_closes_no_way(with_percent(world, trick, 100), trick, percent, rival)
+    proof practice_closes_no_way(with_mastered(world, trick), trick, percent, rival)
     if other.at(percent) < planned.at(percent) { return percent }
   }
 
@@ -195,39 +196,4 @@ fn Timing.at(self, percent: Percent) -> Int {
 
   rate = Rate { landed: percent, attempts: 100 }
   @fixed + @misses.sum(miss => rate.retry_time(miss) else panic("she lands it sometimes"))
-}
-
-pub fn with_percent(take world: World, trick: TrickId, percent: Percent) -> World {
-  claim result == World { ..old world, tricks: result.tricks }
-  claim result.tricks == (old world).tricks.with_item_at(Int(trick), Trick {
-    ..(old world).tricks[trick],
-    rate: Rate { landed: percent, attempts: 100 },
-  })
-
-  world.tricks[trick].rate = Rate { landed: percent, attempts: 100 }
-  world
-}
-
-proof fn practice_closes_no_way(world: World, trick: TrickId, percent: Percent, moves: [Move]) {
-  require Int(trick) < world.tricks.size
-  claim if is_legal(world, moves) { is_legal(with_percent(world, trick, percent), moves) }
-}
-
-proof fn practice_slows_no_route(
-  world: World,
-  trick: TrickId,
-  lesser: Percent,
-  greater: Percent,
-  moves: [Move],
-) {
-  require Int(trick) < world.tricks.size
-  decreases moves.size
-  claim if lesser <= greater {
-    time_taken(with_percent(world, trick, greater), moves)
-      <= time_taken(with_percent(world, trick, lesser), moves)
-  }
-
-  if not moves.is_empty() {
-    practice_slows_no_route(world, trick, lesser, greater, moves[..moves.size - 1])
-  }
 }

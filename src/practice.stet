@@ -1,8 +1,9 @@
 // Ranks tricks by the time that she'd gain if she never missed them. Each is planned for afresh,
 // since mastering a trick can make another route the fastest.
-import ./break_even { WinsFrom, break_even, is_beaten_at, is_unbeaten_between, lower, with_percent }
+import ./break_even { WinsFrom, break_even, is_beaten_at, is_unbeaten_between, lower }
 import ./budget { Budget }
 import ./legality { is_legal }
+import ./mastery { with_mastered }
 import ./optimality { time_taken }
 import ./route { Route, is_timed_right, replay }
 import ./search { had_safe_bounds, search }
@@ -99,7 +100,7 @@ pub fn rank_tricks(world: World, route: Route, steps: Size) -> Plan {
   for at, trick in tricks {
     invariant trials.size == at and every i in 0..at { trials[i].trick == tricks[i] }
     invariant every tried in trials {
-      is_legal(with_percent(world, tried.trick, 100), tried.moves.value)
+      is_legal(with_mastered(world, tried.trick), tried.moves.value)
         and any try_mastering(searched) returned given { searched == world and given == tried }
     }
 
@@ -159,12 +160,12 @@ fn try_mastering(
   edit budget: Budget,
 ) -> Trial {
   claim if succeeds {
-    result.trick == trick and is_legal(with_percent(world, trick, 100), result.moves.value)
+    result.trick == trick and is_legal(with_mastered(world, trick), result.moves.value)
   }
 
   // It tells what the one search, with that trick mastered, found.
   claim search.search.calls.size <= 1
-  claim before search(mastered) { mastered == with_percent(world, trick, 100) }
+  claim before search(mastered) { mastered == with_mastered(world, trick) }
   claim if succeeds {
     last search returned outcome
       and result.is_finished == outcome.is_finished
@@ -172,7 +173,7 @@ fn try_mastering(
       and result.moves.value == best.moves()
   }
 
-  outcome = search(with_percent(world, trick, 100), edit budget, known: known.value)
+  outcome = search(with_mastered(world, trick), edit budget, known: known.value)
   best = outcome.route else panic("today's route still works with a trick mastered")
   moves = best.moves()
   Trial {
@@ -200,13 +201,13 @@ fn Trial.or_shortcuts(
   edit budget: Budget,
 ) -> Trial {
   claim if succeeds { result.is_at_least(self) }
-  claim if succeeds and is_legal(with_percent(world, @trick, 100), @moves.value) {
-    is_legal(with_percent(world, @trick, 100), result.moves.value)
+  claim if succeeds and is_legal(with_mastered(world, @trick), @moves.value) {
+    is_legal(with_mastered(world, @trick), result.moves.value)
   }
 
   if @is_finished or not shortcuts.has_any(@trick) { return self }
-  route = shortcuts.route_with(with_percent(world, @trick, 100), @trick, today, edit budget)
-    else return self
+  route =
+    shortcuts.route_with(with_mastered(world, @trick), @trick, today, edit budget) else return self
   if route.expected_time() >= @time { return self }
   Trial { ..self, moves: Frozen.of(route.moves()), time: route.expected_time() }
 }
@@ -216,7 +217,7 @@ fn advise(world: World, route: Route, trial: Trial) -> Advice {
     result.trick == trial.trick and result.is_finished == trial.is_finished
   }
 
-  claim if succeeds and is_legal(with_percent(world, trial.trick, 100), trial.moves.value) {
+  claim if succeeds and is_legal(with_mastered(world, trial.trick), trial.moves.value) {
     result.has_true_note(world, route) and result.has_lowest_note(world, route)
   }
 

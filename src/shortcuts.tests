@@ -1,5 +1,5 @@
-import ./break_even { with_percent }
 import ./map_file
+import ./mastery { with_mastered }
 import ./search { search }
 
 const corridor = """
@@ -20,7 +20,7 @@ fn saving(lines: [Text], steps: Size = 10_000) -> Int {
   var plenty = Budget.new(1_000_000), budget = Budget.new(steps), shortcuts = Shortcuts.new(world)
   today = search(world, edit plenty).route else panic("the map has a route")
   shortcuts.add_along(world, today, edit budget)
-  mastered = with_percent(copy world, TrickId(0), 100)
+  mastered = with_mastered(copy world, TrickId(0))
   route = shortcuts.route_with(mastered, TrickId(0), today.moves(), edit budget) else return 0
   (today.expected_time() - route.expected_time()) / 1000
 }
