@@ -96,7 +96,7 @@ pub fn rank_tricks(world: World, route: Route, steps: Size) -> Plan {
   }
 
   var today = route, known = Frozen.of(route.moves())
-  var trials = List<Trial>(), steps_left = steps
+  var trials = List<Trial>(), searches = Budget.new(steps)
   for at, trick in tricks {
     invariant trials.size == at and every i in 0..at { trials[i].trick == tricks[i] }
     invariant every tried in trials {
@@ -107,10 +107,9 @@ pub fn rank_tricks(world: World, route: Route, steps: Size) -> Plan {
     invariant is_best_found(world, today)
     invariant today == route or improves_on(world, today, route)
 
-    share = steps_left / (tricks.size - at)
-    var budget = Budget.new(share)
-    trial = try_mastering(world, trick, known, edit budget)
-    steps_left -= share - budget.steps_left
+    var share = searches.take_share(jobs_left: tricks.size - at)
+    trial = try_mastering(world, trick, known, edit share)
+    searches.give_back(share)
     if replay(world, trial.moves.value) is some(found)
         and found.expected_time() < today.expected_time() {
       today = found
@@ -144,7 +143,7 @@ pub fn rank_tricks(world: World, route: Route, steps: Size) -> Plan {
   }
 
   ranking.sort_by(advice => -advice.saving)
-  Plan { route: today, ranking, steps_left }
+  Plan { route: today, ranking, steps_left: searches.steps_left }
 }
 
 pub spec fn improves_on(world: World, new: Route, before: Route) -> Bool {
@@ -259,7 +258,7 @@ pub fn settle_notes(world: World, route: Route, ranking: [Advice], steps: Size) 
   }
 
   today = route.moves()
-  var settled = copy ranking, steps_left = steps
+  var settled = copy ranking, budget = Budget.new(steps)
   var notes_left = ranking.count(advice => advice.wins_from is not none)
   for at, advice in reverse ranking {
     invariant settled.size == ranking.size
@@ -271,10 +270,9 @@ pub fn settle_notes(world: World, route: Route, ranking: [Advice], steps: Size) 
     }
 
     note = advice.wins_from else continue
-    share = steps_left / notes_left
-    var budget = Budget.new(share)
-    settled[at].wins_from = lower(world, advice.trick, today, note.percent, edit budget)
-    steps_left -= share - budget.steps_left
+    var share = budget.take_share(jobs_left: notes_left)
+    settled[at].wins_from = lower(world, advice.trick, today, note.percent, edit share)
+    budget.give_back(share)
     notes_left -= 1
   }
 
