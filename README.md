@@ -167,7 +167,7 @@ A route is also read back before it's saved, and the program stops unless that g
 - A note's "wins from" is above your record, and some route does beat the planned one at that percentage. Settling it doesn't add, drop or move a trick or a note.
 - A trick that you left out isn't ranked. Every other that you sometimes miss is considered, and they're ranked in order of their savings.
 
-**Proved, given one thing that's only tested.** If the search finishes, no legal route is faster than the one that it found, and it finds none only if none exists (src/search.stet). Unless a note says "or less", no route beats the planned one at a whole percentage between your record and its "wins from" (src/break_even.stet). Routes of over 30 million years aren't counted.
+**Proved, given one thing that's only tested.** If the search finishes, no legal route is faster than the one that it found, and it finds none only if none exists (src/search.stet). Unless a note says "or less", no route beats the planned one at a whole percentage between your record and its "wins from" (src/wins_from.stet). Routes of over 30 million years aren't counted.
 
 That one thing is the search's estimate of the time left, which it uses to skip positions that can't win. The proof supposes that the estimate is never too high (src/bound.stet and src/goals.stet). If it ever were, "Fastest route", "No route exists" or a "wins from" could be wrong.
 

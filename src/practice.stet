@@ -1,6 +1,5 @@
 // Ranks tricks by the time that she'd gain if she never missed them. Each is planned for afresh,
 // since mastering a trick can make another route the fastest.
-import ./break_even { WinsFrom, break_even, is_beaten_at, is_unbeaten_between, lower }
 import ./budget { Budget }
 import ./legality { is_legal }
 import ./mastery { with_mastered }
@@ -8,6 +7,7 @@ import ./optimality { time_taken }
 import ./route { Route, is_timed_right, replay }
 import ./search { had_safe_bounds, search }
 import ./shortcuts { Shortcuts }
+import ./wins_from { WinsFrom, is_beaten_at, is_unbeaten_between, search_lower_percents }
 import ./world { Move, TrickId, World }
 
 pub data Advice {
@@ -229,8 +229,7 @@ fn advise(world: World, route: Route, trial: Trial) -> Advice {
     saving: max(retry_time, rerouted_saving),
     is_finished: trial.is_finished,
     wins_from: if rerouted_saving > retry_time {
-      percent = break_even(world, trial.trick, route.moves(), trial.moves.value)
-      WinsFrom.unsearched(world.tricks[trial.trick].rate, percent)
+      WinsFrom.of_rival(world, trial.trick, route.moves(), trial.moves.value)
     } else {
       none
     },
@@ -271,7 +270,8 @@ pub fn settle_notes(world: World, route: Route, ranking: [Advice], steps: Size) 
 
     note = advice.wins_from else continue
     var share = budget.take_share(jobs_left: notes_left)
-    settled[at].wins_from = lower(world, advice.trick, today, note.percent, edit share)
+    settled[at].wins_from =
+      search_lower_percents(world, advice.trick, today, note.percent, edit share)
     budget.give_back(share)
     notes_left -= 1
   }

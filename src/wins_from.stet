@@ -1,4 +1,8 @@
-// Finds how often she has to land a trick before another route beats the planned one.
+// Finds a trick's "wins from": how often she has to land it before another route beats today's.
+//
+// That takes two stages. `WinsFrom.of_rival` times just the route that's best once the trick is
+// mastered, which needs no steps. Some other route may win sooner, so if there are steps to spare,
+// `search_lower_percents` then searches each percentage below that one.
 import ./budget { Budget }
 import ./legality { is_legal }
 import ./mastery {
@@ -63,8 +67,21 @@ pub spec fn is_unbeaten_between(
   }
 }
 
+// The rival has to be quicker than today's route once the trick is mastered. Without a search, its
+// percentage is only known to be the lowest if it's the first above her record.
+pub fn WinsFrom.of_rival(world: World, trick: TrickId, today: [Move], rival: [Move]) -> WinsFrom {
+  claim if is_legal(with_mastered(world, trick), rival) {
+    is_beaten_at(world, trick, result.percent, today)
+  }
+
+  claim if result.is_lowest { is_unbeaten_between(world, trick, 0, result.percent, today) }
+
+  percent = break_even(world, trick, today, rival)
+  WinsFrom { percent, is_lowest: percent == first_above(world.tricks[trick].rate) }
+}
+
 // Returns the lowest whole percentage, above her record, at which the rival route beats today's.
-pub fn break_even(world: World, trick: TrickId, today: [Move], rival: [Move]) -> Percent {
+fn break_even(world: World, trick: TrickId, today: [Move], rival: [Move]) -> Percent {
   claim is_above(world.tricks[trick].rate, result)
     and is_quicker(world, trick, result, rival, today)
   claim if is_legal(with_mastered(world, trick), rival) {
@@ -89,7 +106,7 @@ pub fn break_even(world: World, trick: TrickId, today: [Move], rival: [Move]) ->
 // Starts from a percentage at which some route wins, and searches each lower one for any that does.
 // None can be skipped just because no route wins at a higher one: if today's route takes the trick
 // too, it gains as she improves, and rounding alone can put another route ahead of it and back.
-pub fn lower(
+pub fn search_lower_percents(
   world: World,
   trick: TrickId,
   today: [Move],
@@ -150,11 +167,6 @@ pub fn lower(
   }
 
   WinsFrom { percent: lowest, is_lowest: true }
-}
-
-// Without a search, a percentage is only known to be the lowest if it's the first above her record.
-pub fn WinsFrom.unsearched(record: Rate, percent: Percent) -> WinsFrom {
-  WinsFrom { percent, is_lowest: percent == first_above(record) }
 }
 
 fn first_above(record: Rate) -> Int { record.landed * 100 / record.attempts + 1 }
