@@ -24,7 +24,7 @@ pub fn Budget.take_share(edit self, jobs_left: Size) -> Budget {
   share
 }
 
-pub fn Budget.give_back(edit self, take share: Budget) { @steps_left += share.steps_left }
+pub fn Budget.give_back(edit self, share: Budget) { @steps_left += share.steps_left }
 
 test "a budget can be spent to its last step" {
   var budget = Budget.new(3)
