@@ -95,7 +95,7 @@ pub fn rank_tricks(world: World, route: Route, steps: Size) -> Plan {
     if trick.rate.landed < trick.rate.attempts and not trick.is_left_out { tricks.push(id) }
   }
 
-  var today = route, known = Frozen.of(route.moves())
+  var today = route
   var trials = List<Trial>(), searches = Budget.new(steps)
   for at, trick in tricks {
     invariant trials.size == at and every i in 0..at { trials[i].trick == tricks[i] }
@@ -108,12 +108,11 @@ pub fn rank_tricks(world: World, route: Route, steps: Size) -> Plan {
     invariant today == route or improves_on(world, today, route)
 
     var share = searches.take_share(jobs_left: tricks.size - at)
-    trial = try_mastering(world, trick, known, edit share)
+    trial = try_mastering(world, trick, today, edit share)
     searches.give_back(share)
     if replay(world, trial.moves.value) is some(found)
         and found.expected_time() < today.expected_time() {
       today = found
-      known = trial.moves
     }
 
     trials.push(trial)
@@ -138,7 +137,7 @@ pub fn rank_tricks(world: World, route: Route, steps: Size) -> Plan {
         }
     }
 
-    best = trial.or_shortcuts(world, known.value, shortcuts, edit budget)
+    best = trial.or_shortcuts(world, today.moves(), shortcuts, edit budget)
     ranking.push(advise(world, today, best))
   }
 
@@ -152,12 +151,7 @@ pub spec fn improves_on(world: World, new: Route, before: Route) -> Bool {
     and every step in new.steps { is_timed_right(world, step) }
 }
 
-fn try_mastering(
-  world: World,
-  trick: TrickId,
-  known: Frozen<List<Move>>,
-  edit budget: Budget,
-) -> Trial {
+fn try_mastering(world: World, trick: TrickId, today: Route, edit budget: Budget) -> Trial {
   claim if succeeds {
     result.trick == trick and is_legal(with_mastered(world, trick), result.moves.value)
   }
@@ -172,12 +166,11 @@ fn try_mastering(
       and result.moves.value == best.moves()
   }
 
-  outcome = search(with_mastered(world, trick), edit budget, known: known.value)
+  outcome = search(with_mastered(world, trick), edit budget, known: today.moves())
   best = outcome.route else panic("today's route still works with a trick mastered")
-  moves = best.moves()
   Trial {
     trick,
-    moves: if moves == known.value { known } else { Frozen.of(moves) },
+    moves: if best.moves() == today.moves() { today.shared_moves } else { best.shared_moves },
     time: best.expected_time(),
     is_finished: outcome.is_finished,
   }
@@ -208,7 +201,7 @@ fn Trial.or_shortcuts(
   route =
     shortcuts.route_with(with_mastered(world, @trick), @trick, today, edit budget) else return self
   if route.expected_time() >= @time { return self }
-  Trial { ..self, moves: Frozen.of(route.moves()), time: route.expected_time() }
+  Trial { ..self, moves: route.shared_moves, time: route.expected_time() }
 }
 
 fn advise(world: World, route: Route, trial: Trial) -> Advice {

@@ -114,7 +114,7 @@ test "whatever the budget, a saving is the model's if it's certain, and otherwis
       saving = today - (mastered.fastest_time() else panic("practice closes no way"))
       for steps in 0..600 by 10 {
         var budget = Budget.new(steps)
-        trial = try_mastering(world, TrickId(trick), Frozen.of(route.moves()), edit budget)
+        trial = try_mastering(world, TrickId(trick), route, edit budget)
         advice = advise(world, route, trial)
         expect advice.retry_time <= advice.saving <= saving
         if advice.is_finished {

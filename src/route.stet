@@ -13,12 +13,16 @@ pub data TooLong {}
 // The target is what the timer should show when the move is done.
 pub data Step { move: Move, clean_time: Size, retry_time: Size, target: Int }
 
-pub type Route { pub readonly steps: List<Step> }
+pub type Route {
+  pub readonly steps: List<Step>,
+  pub readonly shared_moves: Frozen<List<Move>>,  // so that many can keep them without a copy
+}
+  claim @shared_moves.value == @steps.map(step => step.move)
   claim every at, step in @steps {
     step.target == @steps[..at + 1].sum(each => each.clean_time + each.retry_time)
   }
 
-pub fn Route.moves(self) -> List<Move> { @steps.map(step => step.move) }
+pub fn Route.moves(self) -> [Move] { @shared_moves.value }
 pub fn Route.expected_time(self) -> Int { @steps.last()?.target else 0 }
 pub fn Route.clean_time(self) -> Int { @steps.sum(step => step.clean_time) }
 
@@ -60,5 +64,5 @@ pub fn replay(world: World, moves: [Move]) -> Route? {
     steps.push(Step { move, clean_time: terms.time, retry_time, target: clock })
   }
 
-  if runner.is_done(world) { Route { steps } } else { none }
+  if runner.is_done(world) { Route { steps, shared_moves: Frozen.of(moves) } } else { none }
 }
