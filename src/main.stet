@@ -16,6 +16,7 @@ import ./report
 import ./route { Route, TooLong, is_timed_right }
 import ./route_file { BadRoute }
 import ./search { Outcome, search }
+import ./trials { improves_on, is_best_found }
 import ./world { World }
 
 type Steps = Int where 1 <= it <= 1_000_000_000_000_000
@@ -174,7 +175,7 @@ fn describe(world: World, outcome: Outcome, steps: Steps, own: Route?) -> Answer
   // The route that's printed is the search's, or a faster one that was found for a trick. The
   // advice is hedged unless the search finished.
   claim if succeeds and outcome.route is some(found) {
-    Plan { route, ranking, steps_left } = practice.rank_tricks(world, found, steps)
+    Plan { route, ranking, steps_left } = practice.plan_practice(world, found, steps)
     settled = if outcome.is_finished {
       practice.settle_notes(world, route, ranking, steps_left)
     } else {
@@ -188,8 +189,8 @@ fn describe(world: World, outcome: Outcome, steps: Steps, own: Route?) -> Answer
           + advice
           + comparison.text(world, route, own)
       and result.route == route
-      and (route == found or practice.improves_on(world, route, found))
-      and (outcome.is_finished or practice.is_best_found(world, route))
+      and (route == found or improves_on(world, route, found))
+      and (outcome.is_finished or is_best_found(world, route))
   }
 
   heading = "{report.verdict(outcome)}\n{report.without_text(world)}"
@@ -198,7 +199,7 @@ fn describe(world: World, outcome: Outcome, steps: Steps, own: Route?) -> Answer
     return Answer { text: heading + report.obstacles_text(world), ending: :no_route }
   }
 
-  Plan { route, ranking, steps_left } = practice.rank_tricks(world, found, steps)
+  Plan { route, ranking, steps_left } = practice.plan_practice(world, found, steps)
 
   // Unless the route is known to be the fastest, searching for the notes could turn up a faster
   // one, too late to rank the tricks by it.

@@ -1,14 +1,14 @@
-// Ranks tricks by the time that she'd gain if she never missed them. Each is planned for afresh,
-// since mastering a trick can make another route the fastest.
+// Turns the trials into advice, and ranks the tricks by the time that she'd gain if she never
+// missed them.
 import ./budget { Budget }
-import ./legality { is_legal }
-import ./mastery { with_mastered }
-import ./optimality { time_taken }
-import ./route { Route, is_timed_right, replay }
-import ./search { had_safe_bounds, search }
+import ./route { Route }
+import ./search { had_safe_bounds }
 import ./shortcuts { Shortcuts }
+import ./trials {
+  Trial, are_the_tricks_to_practice, find_shortcuts, improves_on, is_best_found, try_each_trick,
+}
 import ./wins_from { WinsFrom, is_beaten_at, is_unbeaten_between, search_lower_percents }
-import ./world { Move, TrickId, World }
+import ./world { TrickId, World }
 
 pub data Advice {
   trick: TrickId,
@@ -22,119 +22,82 @@ pub data Advice {
 // `steps_left` is what the searches didn't use.
 pub data Plan { route: Route, ranking: List<Advice>, steps_left: Size }
 
-// The best moves that a search found with one trick mastered, and their time then. Most tricks
-// don't change the route, so their trials share its moves.
-data Trial { trick: TrickId, moves: Frozen<List<Move>>, time: Int, is_finished: Bool }
-
-// No search so far, whatever it was for, has returned moves that she could run faster today.
-pub spec fn is_best_found(world: World, route: Route) -> Bool {
-  every search returned outcome {
-    if outcome.route is some(found) and is_legal(world, found.moves()) {
-      route.expected_time() <= time_taken(world, found.moves())
-    }
-  }
-}
-
-// Ranks each trick that she sometimes misses, unless it's left out. The searches share the budget,
-// and what one doesn't use goes to the later ones. If `route` isn't the fastest, one of them may
-// come across a route that's quicker even without practice, and then that's the one to run.
-pub fn rank_tricks(world: World, route: Route, steps: Size) -> Plan {
+// Tries out each trick and ranks them. Looking for shortcuts takes no steps from any search.
+pub fn plan_practice(world: World, found: Route, steps: Size) -> Plan {
   claim if succeeds { is_best_found(world, result.route) }
   claim if succeeds {
-    result.route == route or improves_on(world, result.route, route)
+    result.route == found or improves_on(world, result.route, found)
   }
 
   claim if succeeds {
-    every at in 1..result.ranking.size {
-      result.ranking[at - 1].saving >= result.ranking[at].saving
-    }
-  }
-
-  // A trick that's left out isn't ranked.
-  claim if succeeds {
-    every advice in result.ranking { world.tricks.get(Int(advice.trick))?.is_left_out == false }
-  }
-
-  // No other trick is passed over, and no advice is altered on its way to the report.
-  claim if succeeds {
-    every id, trick in world.tricks {
-      if trick.rate.landed < trick.rate.attempts and not trick.is_left_out {
-        any advice in result.ranking { Int(advice.trick) == id }
-      }
-    }
+    are_the_tricks_to_practice(world, result.ranking.map(each => each.trick))
   }
 
   claim if succeeds {
-    every advice in result.ranking {
-      any advise(_, today) returned given { given == advice and today == result.route }
-    }
-  }
-
-  claim if succeeds {
-    every advice in result.ranking {
+    is_ranked(result.ranking) and every advice in result.ranking {
       advice.has_true_note(world, result.route) and advice.has_lowest_note(world, result.route)
     }
   }
 
-  claim before advise(advised, _, trial) {
-    advised == world and any try_mastering(searched) returned tried {
-      searched == world and trial.is_at_least(tried)
-    }
-  }
+  var for_tricks = Budget.new(steps), for_shortcuts = Budget.new(steps)
+  (today, trials) = try_each_trick(world, found, edit for_tricks)
+  shortcuts = find_shortcuts(world, today, trials, edit for_shortcuts)
+  ranking = rank_tricks(world, today, trials, shortcuts, edit for_shortcuts)
+  Plan { route: today, ranking, steps_left: for_tricks.steps_left }
+}
 
-  var tricks = List<TrickId>()
-  for id: TrickId, trick in world.tricks {
-    invariant every listed in tricks { world.tricks.get(Int(listed))?.is_left_out == false }
-    invariant every i in 0..Int(id) {
-      if world.tricks[i].rate.landed < world.tricks[i].rate.attempts
-          and not world.tricks[i].is_left_out {
-        any listed in tricks { Int(listed) == i }
+pub spec fn is_ranked(ranking: [Advice]) -> Bool {
+  every at in 1..ranking.size { ranking[at - 1].saving >= ranking[at].saving }
+}
+
+// Returns the advice from each trial, with the largest saving first. The budget is for putting the
+// shortcuts to use.
+pub fn rank_tricks(
+  world: World,
+  today: Route,
+  trials: [Trial],
+  shortcuts: Shortcuts,
+  edit budget: Budget,
+) -> List<Advice> {
+  claim if succeeds { is_ranked(result) }
+
+  // No trick is added or passed over, and no advice is altered on its way to the report.
+  claim if succeeds {
+    (every advice in result {
+      any trial in trials { trial.trick == advice.trick }
+    })
+      and every trial in trials {
+        any advice in result { advice.trick == trial.trick }
       }
-    }
-
-    if trick.rate.landed < trick.rate.attempts and not trick.is_left_out { tricks.push(id) }
   }
 
-  var today = route
-  var trials = List<Trial>(), searches = Budget.new(steps)
-  for at, trick in tricks {
-    invariant trials.size == at and every i in 0..at { trials[i].trick == tricks[i] }
-    invariant every tried in trials {
-      is_legal(with_mastered(world, tried.trick), tried.moves.value)
-        and any try_mastering(searched) returned given { searched == world and given == tried }
+  claim if succeeds {
+    every advice in result {
+      any advise(_, measured_from) returned given { given == advice and measured_from == today }
     }
-
-    invariant is_best_found(world, today)
-    invariant today == route or improves_on(world, today, route)
-
-    var share = searches.take_share(jobs_left: tricks.size - at)
-    trial = try_mastering(world, trick, today, edit share)
-    searches.give_back(share)
-    if replay(world, trial.moves.value) is some(found)
-        and found.expected_time() < today.expected_time() {
-      today = found
-    }
-
-    trials.push(trial)
   }
 
-  // A share can be too small for a search even to begin, so those that didn't finish are backed up
-  // by the shortcuts along today's route. Looking for them takes no steps from any search.
-  var budget = Budget.new(steps), shortcuts = Shortcuts.new(world)
-  if not trials.all(trial => trial.is_finished) { shortcuts.add_along(world, today, edit budget) }
+  claim if succeeds and every trial in trials { trial.is_runnable(world) } {
+    every advice in result {
+      advice.has_true_note(world, today) and advice.has_lowest_note(world, today)
+    }
+  }
+
+  claim before advise(advised, _, best) {
+    advised == world and any trial in trials { best.is_at_least(trial) }
+  }
 
   var ranking = List<Advice>()
   for at, trial in trials {
-    invariant ranking.size == at and every i in 0..at { ranking[i].trick == tricks[i] }
-    invariant every advice in ranking {
-      advice.has_true_note(world, today) and advice.has_lowest_note(world, today)
+    invariant ranking.size == at and every i in 0..at { ranking[i].trick == trials[i].trick }
+    invariant if every tried in trials { tried.is_runnable(world) } {
+      every advice in ranking {
+        advice.has_true_note(world, today) and advice.has_lowest_note(world, today)
+      }
     }
 
     invariant every advice in ranking {
-      world.tricks.get(Int(advice.trick))?.is_left_out == false
-        and any advise(_, measured_from) returned given {
-          given == advice and measured_from == today
-        }
+      any advise(_, measured_from) returned given { given == advice and measured_from == today }
     }
 
     best = trial.or_shortcuts(world, today.moves(), shortcuts, edit budget)
@@ -142,66 +105,7 @@ pub fn rank_tricks(world: World, route: Route, steps: Size) -> Plan {
   }
 
   ranking.sort_by(advice => -advice.saving)
-  Plan { route: today, ranking, steps_left: searches.steps_left }
-}
-
-pub spec fn improves_on(world: World, new: Route, before: Route) -> Bool {
-  new.expected_time() < before.expected_time()
-    and is_legal(world, new.moves())
-    and every step in new.steps { is_timed_right(world, step) }
-}
-
-fn try_mastering(world: World, trick: TrickId, today: Route, edit budget: Budget) -> Trial {
-  claim if succeeds {
-    result.trick == trick and is_legal(with_mastered(world, trick), result.moves.value)
-  }
-
-  // It tells what the one search, with that trick mastered, found.
-  claim search.search.calls.size <= 1
-  claim before search(mastered) { mastered == with_mastered(world, trick) }
-  claim if succeeds {
-    last search returned outcome
-      and result.is_finished == outcome.is_finished
-      and outcome.route is some(best)
-      and result.moves.value == best.moves()
-  }
-
-  outcome = search(with_mastered(world, trick), edit budget, known: today.moves())
-  best = outcome.route else panic("today's route still works with a trick mastered")
-  Trial {
-    trick,
-    moves: if best.moves() == today.moves() { today.shared_moves } else { best.shared_moves },
-    time: best.expected_time(),
-    is_finished: outcome.is_finished,
-  }
-}
-
-// It's for the same trick and is just as certain, and has the search's moves unless it's quicker.
-spec fn Trial.is_at_least(self, searched: Trial) -> Bool {
-  self == searched
-    or (@trick == searched.trick
-      and not @is_finished
-      and not searched.is_finished
-      and @time < searched.time)
-}
-
-fn Trial.or_shortcuts(
-  self,
-  world: World,
-  today: [Move],
-  shortcuts: Shortcuts,
-  edit budget: Budget,
-) -> Trial {
-  claim if succeeds { result.is_at_least(self) }
-  claim if succeeds and is_legal(with_mastered(world, @trick), @moves.value) {
-    is_legal(with_mastered(world, @trick), result.moves.value)
-  }
-
-  if @is_finished or not shortcuts.has_any(@trick) { return self }
-  route =
-    shortcuts.route_with(with_mastered(world, @trick), @trick, today, edit budget) else return self
-  if route.expected_time() >= @time { return self }
-  Trial { ..self, moves: route.shared_moves, time: route.expected_time() }
+  ranking
 }
 
 fn advise(world: World, route: Route, trial: Trial) -> Advice {
@@ -209,7 +113,7 @@ fn advise(world: World, route: Route, trial: Trial) -> Advice {
     result.trick == trial.trick and result.is_finished == trial.is_finished
   }
 
-  claim if succeeds and is_legal(with_mastered(world, trial.trick), trial.moves.value) {
+  claim if succeeds and trial.is_runnable(world) {
     result.has_true_note(world, route) and result.has_lowest_note(world, route)
   }
 

@@ -1,7 +1,10 @@
 import ./map_file
 import ./model
 import ./random_maps { random_sketch }
+import ./route { replay }
 import ./sample_maps { clip_and_toll }
+import ./search { search }
+import ./trials { try_mastering }
 import ./world { PassageId }
 
 fn fastest_route(world: World) -> Route? {
@@ -11,7 +14,7 @@ fn fastest_route(world: World) -> Route? {
 
 fn ranking_of(text: Str, steps: Size = 1_000_000) -> List<Advice> {
   world = map_file.parse(text)
-  plan = rank_tricks(world, fastest_route(world) else panic("the map has a route"), steps)
+  plan = plan_practice(world, fastest_route(world) else panic("the map has a route"), steps)
   settle_notes(world, plan.route, plan.ranking, plan.steps_left)
 }
 
@@ -61,7 +64,7 @@ test "a trick gets no credit for what's wrong with today's route" {
     "room a, b\ntrick unused 1/2\nstart a\nfinish b\npassage a -> b 9\npassage a -> b 1"
   )
   slow = replay(world, [:walk(PassageId(0))]) else panic("that's legal")
-  plan = rank_tricks(world, slow, 1_000)
+  plan = plan_practice(world, slow, 1_000)
   expect plan.route.moves() == [:walk(PassageId(1))]
   expect plan.ranking.map(advice => advice.saving) == [0]
 }
@@ -78,7 +81,7 @@ test "an earlier trick's saving is measured from a route that a later trick's se
     passage a -> b 5 trick hop
     """)
   slow = replay(world, [:walk(PassageId(0))]) else panic("that's legal")
-  plan = rank_tricks(world, slow, 1_000)
+  plan = plan_practice(world, slow, 1_000)
   expect plan.route.expected_time() == 10_000
   expect plan.ranking.map(advice => (advice.saving, advice.wins_from?.percent))
     == [(9_000, some(11)), (5_000, none)]
