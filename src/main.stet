@@ -5,18 +5,14 @@
 import cli
 import io
 import system
-import ./budget { Budget }
 import ./comparison
 import ./left_out { NoSuchTrick, is_without, leave_out }
 import ./legality { is_legal, terms_of }
 import ./map_file { BadMap }
-import ./optimality { time_taken }
-import ./practice { Plan }
+import ./planner { Plan, is_hers_or_faster, plan }
 import ./report
 import ./route { Route, TooLong, is_timed_right }
 import ./route_file { BadRoute }
-import ./search { Outcome, search }
-import ./trials { improves_on, is_best_found }
 import ./world { World }
 
 type Steps = Int where 1 <= it <= 1_000_000_000_000_000
@@ -54,23 +50,16 @@ data NotARoute {}
 // What --save would destroy, such as "the map".
 data WouldReplace { what: Text }
 
-data Answer { text: Text, ending: Ending, route: Route? = none }
+data Answer { text: Text, ending: Ending }
 
 // The output and the exit code say what the search found, and no more.
-spec fn tells(output: [u8], exit_code: u8, outcome: Outcome) -> Bool {
-  match (outcome.route is not none, outcome.is_finished) {
+spec fn tells(output: [u8], exit_code: u8, planned: Plan) -> Bool {
+  match (planned.route is not none, planned.is_finished) {
     (true, true) => exit_code == 0 and output.starts_with("Fastest route\n")
     (true, false) => exit_code == 0 and output.starts_with("Best route found before the budget")
     (false, true) => exit_code == 1 and output.starts_with("No route exists\n")
     (false, false) => exit_code == 4 and output.starts_with("No route found before the budget")
   }
-}
-
-// There's a planned route, and it's hers, move for move, unless it's strictly faster.
-spec fn is_hers_or_faster(planned: Route?, own: Route) -> Bool {
-  planned is some(route)
-    and ((route.moves() == own.moves() and route.expected_time() == own.expected_time())
-      or route.expected_time() < own.expected_time())
 }
 
 // No passage or pickup on the route takes a trick that has one of these names.
@@ -97,10 +86,11 @@ fn answer(options: Options) -> Answer {
     fail WouldReplace { what }
   }
 
-  told = describe(world, plan(world, options.budget, own), options.budget, own)
+  planned = plan(world, options.budget, own)
+  told = describe(world, planned, own)
 
   // It's saved first, so that a long search isn't lost to a reader that goes away.
-  if options.save is some(file) and told.route is some(route) {
+  if options.save is some(file) and planned.route is some(route) {
     save(file, route_file.write(world, route), map_stat) catch e {
       _ = complain(:output_lost, "the route wasn't saved: {e.text()}")
       return Answer { ..told, ending: :output_lost }
@@ -154,64 +144,27 @@ fn save(file: cli.File, text: Str, map_stat: io.Stat?) {
   io.save(file.path(), text)
 }
 
-fn plan(world: World, steps: Steps, own: Route?) -> Outcome {
-  claim before search(searched, budget) { searched == world and budget.steps_left == steps }
-  claim if succeeds { last search returned outcome and result == outcome }
-  claim if succeeds
-      and own is some(hers)
-      and is_legal(world, hers.moves())
-      and hers.expected_time() == time_taken(world, hers.moves()) {
-    is_hers_or_faster(result.route, hers)
-  }
+fn describe(world: World, planned: Plan, own: Route?) -> Answer {
+  claim if succeeds { tells(result.text, result.ending.exit_code, planned) }
 
-  var budget = Budget.new(steps)
-  search(world, edit budget, known: own?.moves() else [])
-}
-
-fn describe(world: World, outcome: Outcome, steps: Steps, own: Route?) -> Answer {
-  claim if succeeds { tells(result.text, result.ending.exit_code, outcome) }
-  claim if succeeds and outcome.route is none { result.route is none }
-
-  // The route that's printed is the search's, or a faster one that was found for a trick. The
-  // advice is hedged unless the search finished.
-  claim if succeeds and outcome.route is some(found) {
-    Plan { route, ranking, steps_left } = practice.plan_practice(world, found, steps)
-    settled = if outcome.is_finished {
-      practice.settle_notes(world, route, ranking, steps_left)
-    } else {
-      ranking
-    }
-
-    advice = report.practice_text(world, settled, is_fastest: outcome.is_finished)
+  // It prints the planned route, and advice that's hedged unless the search finished.
+  claim if succeeds and planned.route is some(route) {
     result.text
-        == "{report.verdict(outcome)}\n{report.without_text(world)}"
-          + report.route_text(world, route)
-          + advice
-          + comparison.text(world, route, own)
-      and result.route == route
-      and (route == found or improves_on(world, route, found))
-      and (outcome.is_finished or is_best_found(world, route))
+      == "{report.verdict(planned)}\n{report.without_text(world)}"
+        + report.route_text(world, route)
+        + report.practice_text(world, planned.ranking, is_fastest: planned.is_finished)
+        + comparison.text(world, route, own)
   }
 
-  heading = "{report.verdict(outcome)}\n{report.without_text(world)}"
-  found = outcome.route else {
-    if not outcome.is_finished { return Answer { text: heading, ending: :out_of_budget } }
+  heading = "{report.verdict(planned)}\n{report.without_text(world)}"
+  route = planned.route else {
+    if not planned.is_finished { return Answer { text: heading, ending: :out_of_budget } }
     return Answer { text: heading + report.obstacles_text(world), ending: :no_route }
   }
 
-  Plan { route, ranking, steps_left } = practice.plan_practice(world, found, steps)
-
-  // Unless the route is known to be the fastest, searching for the notes could turn up a faster
-  // one, too late to rank the tricks by it.
-  settled = if outcome.is_finished {
-    practice.settle_notes(world, route, ranking, steps_left)
-  } else {
-    ranking
-  }
-
-  advice = report.practice_text(world, settled, is_fastest: outcome.is_finished)
+  advice = report.practice_text(world, planned.ranking, is_fastest: planned.is_finished)
   text = heading + report.route_text(world, route) + advice + comparison.text(world, route, own)
-  Answer { text, ending: :route_printed, route }
+  Answer { text, ending: :route_printed }
 }
 
 // The library says that an option's dash is for input or output, but --route only reads.
@@ -236,16 +189,16 @@ fn main() -> u8 {
     }
   }
 
-  claim before describe(world, outcome) {
-    last plan(planned) returned found and world == planned and outcome == found
+  claim before describe(world, described) {
+    last plan(planned_on) returned planned and world == planned_on and described == planned
   }
 
   // If she gave a route, it's the one that's compared. She can run it, and it's timed by the rules.
-  claim before describe(_, _, _, own) {
+  claim before describe(_, _, own) {
     any cli.read<Options> returned options { (own is none) == (options.route is none) }
   }
 
-  claim before describe(world, _, _, own) {
+  claim before describe(world, _, own) {
     if own is some(hers) {
       last read_route returned given
         and hers == given
@@ -254,14 +207,14 @@ fn main() -> u8 {
     }
   }
 
-  claim every describe(_, _, _, own) returned told {
-    if own is some(hers) { is_hers_or_faster(told.route, hers) }
+  claim every describe(_, planned, own) returned _ {
+    if own is some(hers) { is_hers_or_faster(planned.route, hers) }
   }
 
   // Whatever the budget, the planned route takes no trick that's named after --without.
   claim every cli.read<Options> returned options {
-    every describe(world) returned told {
-      if told.route is some(route) { avoids(world, route, options.without) }
+    every describe(world, planned) returned _ {
+      if planned.route is some(route) { avoids(world, route, options.without) }
     }
   }
 
@@ -277,17 +230,17 @@ fn main() -> u8 {
   }
 
   claim before route_file.write(written_for, route) {
-    any describe(world) returned told { written_for == world and told.route == route }
+    any describe(world, planned) returned _ { written_for == world and planned.route == route }
   }
 
   // Its description is all that's printed, and sets the exit code unless the output is lost or the
   // route can't be saved.
-  claim every describe(_, outcome) returned told {
+  claim every describe(_, planned) returned told {
     if io.with_stdout failed _ {
       result == 3
     } else {
       io.printed() == told.text.bytes
-        and if save failed _ { result == 3 } else { tells(told.text, result, outcome) }
+        and if save failed _ { result == 3 } else { tells(told.text, result, planned) }
     }
   }
 

@@ -4,9 +4,7 @@ import ./budget { Budget }
 import ./route { Route }
 import ./search { had_safe_bounds }
 import ./shortcuts { Shortcuts }
-import ./trials {
-  Trial, are_the_tricks_to_practice, find_shortcuts, improves_on, is_best_found, try_each_trick,
-}
+import ./trials { Trial }
 import ./wins_from { WinsFrom, is_beaten_at, is_unbeaten_between, search_lower_percents }
 import ./world { TrickId, World }
 
@@ -16,34 +14,6 @@ pub data Advice {
   saving: Int,
   is_finished: Bool,     // whether the search with it mastered finished
   wins_from: WinsFrom?,  // none unless it takes another route to save this much
-}
-
-// The route to run today, and advice that's measured from it, with the largest saving first.
-// `steps_left` is what the searches didn't use.
-pub data Plan { route: Route, ranking: List<Advice>, steps_left: Size }
-
-// Tries out each trick and ranks them. Looking for shortcuts takes no steps from any search.
-pub fn plan_practice(world: World, found: Route, steps: Size) -> Plan {
-  claim if succeeds { is_best_found(world, result.route) }
-  claim if succeeds {
-    result.route == found or improves_on(world, result.route, found)
-  }
-
-  claim if succeeds {
-    are_the_tricks_to_practice(world, result.ranking.map(each => each.trick))
-  }
-
-  claim if succeeds {
-    is_ranked(result.ranking) and every advice in result.ranking {
-      advice.has_true_note(world, result.route) and advice.has_lowest_note(world, result.route)
-    }
-  }
-
-  var for_tricks = Budget.new(steps), for_shortcuts = Budget.new(steps)
-  (today, trials) = try_each_trick(world, found, edit for_tricks)
-  shortcuts = find_shortcuts(world, today, trials, edit for_shortcuts)
-  ranking = rank_tricks(world, today, trials, shortcuts, edit for_shortcuts)
-  Plan { route: today, ranking, steps_left: for_tricks.steps_left }
 }
 
 pub spec fn is_ranked(ranking: [Advice]) -> Bool {
@@ -135,7 +105,12 @@ fn advise(world: World, route: Route, trial: Trial) -> Advice {
 
 // Lowers each "wins from" to where any route first wins, as far as the steps allow. The top of the
 // ranking goes last, since what one note doesn't use goes to the later ones.
-pub fn settle_notes(world: World, route: Route, ranking: [Advice], steps: Size) -> List<Advice> {
+pub fn settle_notes(
+  world: World,
+  route: Route,
+  ranking: [Advice],
+  edit budget: Budget,
+) -> List<Advice> {
   // No trick is lost or moved, and the same ones have notes.
   claim if succeeds {
     result.size == ranking.size
@@ -154,7 +129,7 @@ pub fn settle_notes(world: World, route: Route, ranking: [Advice], steps: Size) 
   }
 
   today = route.moves()
-  var settled = copy ranking, budget = Budget.new(steps)
+  var settled = copy ranking
   var notes_left = ranking.count(advice => advice.wins_from is not none)
   for at, advice in reverse ranking {
     invariant settled.size == ranking.size
@@ -182,12 +157,12 @@ spec fn Advice.differs_only_in_note(self, other: Advice) -> Bool {
 }
 
 // Some route does win at the note's percentage.
-spec fn Advice.has_true_note(self, world: World, route: Route) -> Bool {
+pub spec fn Advice.has_true_note(self, world: World, route: Route) -> Bool {
   note = @wins_from else return true
   is_beaten_at(world, @trick, note.percent, route.moves())
 }
 
-spec fn Advice.has_lowest_note(self, world: World, route: Route) -> Bool {
+pub spec fn Advice.has_lowest_note(self, world: World, route: Route) -> Bool {
   note = @wins_from else return true
   not note.is_lowest or is_unbeaten_between(world, @trick, 0, note.percent, route.moves())
 }

@@ -1,20 +1,20 @@
 // Writes what the search found, for the runner to read.
 import unicode
 import ./atlas { Atlas }
+import ./planner { Plan }
 import ./practice { Advice }
 import ./reach { Reach }
 import ./route { Route, Step }
 import ./runner { Runner }
-import ./search { Outcome }
 import ./times
 import ./ways { Ways, quickest }
 import ./world { Amount, Move, PassageId, World }
 
-pub fn verdict(outcome: Outcome) -> Str {
-  claim result.starts_with("Fastest") == (outcome.is_finished and outcome.route is not none)
-  claim result.starts_with("No route exists") == (outcome.is_finished and outcome.route is none)
+pub fn verdict(plan: Plan) -> Str {
+  claim result.starts_with("Fastest") == (plan.is_finished and plan.route is not none)
+  claim result.starts_with("No route exists") == (plan.is_finished and plan.route is none)
 
-  match (outcome.route is not none, outcome.is_finished) {
+  match (plan.route is not none, plan.is_finished) {
     (true, true) => "Fastest route"
     (true, false) => "Best route found before the budget ran out (a larger --budget may beat it)"
     (false, true) => "No route exists"
