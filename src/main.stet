@@ -13,6 +13,7 @@ import ./planner { Plan, is_hers_or_faster, plan }
 import ./report
 import ./route { Route, TooLong, is_timed_right }
 import ./route_file { BadRoute }
+import ./save_file { SaveFile, WouldReplace }
 import ./world { World }
 
 type Steps = Int where 1 <= it <= 1_000_000_000_000_000
@@ -45,11 +46,6 @@ table Ending    | exit_code: u8 {
 }
 
 data NotUtf8 { input: Text }
-data NotARoute {}
-
-// What --save would destroy, such as "the map".
-data WouldReplace { what: Text }
-
 data Answer { text: Text, ending: Ending }
 
 // The output and the exit code say what the search found, and no more.
@@ -72,26 +68,21 @@ spec fn avoids(world: World, route: Route, names: [Text]) -> Bool {
 }
 
 fn answer(options: Options) -> Answer {
-  (bytes, map_stat) = read_map(options)
+  (bytes, destination) = read_map(options)
 
-  // A file that can't be looked up is one that can't be written, which is reported with the route.
-  if options.save is some(file) and (is_map(file, map_stat) catch _ { false }) {
-    fail WouldReplace { what: "the map" }
-  }
-
+  // Saving over the map is reported before any mistake in the input, and over another file after.
+  if destination is some(file) { file.refuse_the_map() }
   map = map_file.parse(bytes.utf8() else fail NotUtf8 { input: "map" })
   world = leave_out(map, options.without)
   own = options.route.map(file => read_route(world, file))
-  if options.save is some(file) and (file_to_keep(file) catch _ { none }) is some(what) {
-    fail WouldReplace { what }
-  }
+  if destination is some(file) { file.refuse_any_but_a_route() }
 
   planned = plan(world, options.budget, own)
   told = describe(world, planned, own)
 
   // It's saved first, so that a long search isn't lost to a reader that goes away.
-  if options.save is some(file) and planned.route is some(route) {
-    save(file, route_file.write(world, route), map_stat) catch e {
+  if destination is some(file) and planned.route is some(route) {
+    file.replace(route_file.write(world, route)) catch e {
       _ = complain(:output_lost, "the route wasn't saved: {e.text()}")
       return Answer { ..told, ending: :output_lost }
     }
@@ -100,48 +91,16 @@ fn answer(options: Options) -> Answer {
   told
 }
 
-// If there's a route to save, this also says which file the map is, where that can be told.
-fn read_map(options: Options) -> (List<u8>, io.Stat?) {
+fn read_map(options: Options) -> (List<u8>, SaveFile?) {
   path = options.map.path()
-  if options.save is none { return (io.reader_or_stdin(path).read_all(), none) }
-  if path is some(named) { return (io.reader(named).read_all(), io.stat(named)) }
-  redirected = io.open_stdin() else return (io.read_stdin(), none)
-  (redirected.read_all(), redirected.stat())
-}
-
-fn is_map(file: cli.File, map_stat: io.Stat?) -> Bool {
-  map = map_stat else return false
-  io.stat(file.path()) is some(found) and found.is_same_file(map)
-}
-
-// Says what's there if it's an ordinary file that isn't known to be a route. It may be a large one
-// that was named by mistake, so it's only read as far as the first line that no route could have.
-fn file_to_keep(file: cli.File) -> Text? {
-  if io.stat(file.path())?.kind != :file { return none }
-  io.open(file.path()).each_line(line => {
-    if not route_file.is_route_line(line) { fail NotARoute {} }
-  }) catch e {
-    return match e {
-      NotARoute(_) => "a file that isn't a route"
-      io.Error(reason) => "a file that can't be read: {reason}"
-    }
-  }
-
-  none
+  save = options.save else return (io.reader_or_stdin(path).read_all(), none)
+  (bytes, destination) = save_file.read_map(path, save.path())
+  (bytes, destination)
 }
 
 fn read_route(world: World, file: cli.FileOrDash) -> Route {
   bytes = io.reader_or_stdin(file.path()).read_all()
   route_file.parse(world, bytes.utf8() else fail NotUtf8 { input: "route" })
-}
-
-// It looks again, since the file may have changed during the search, or the look before it failed.
-fn save(file: cli.File, text: Str, map_stat: io.Stat?) {
-  if is_map(file, map_stat) or file_to_keep(file) is not none {
-    fail io.error(file.path(), :changed)
-  }
-
-  io.save(file.path(), text)
 }
 
 fn describe(world: World, planned: Plan, own: Route?) -> Answer {
@@ -221,12 +180,17 @@ fn main() -> u8 {
   // The only thing that's saved is the route that's printed, and not over the map.
   claim never uses files except [files.read, io.save]
   claim before io.save(_, saved, _) {
-    last is_map returned false and any route_file.write(_, _) returned text { saved == text.bytes }
+    last save_file.is_map returned false
+      and any route_file.write(_, _) returned text { saved == text.bytes }
   }
 
   // Nor is it saved over any other file, unless the latest look at that file found a route.
   claim before io.save(path, _, _) {
-    last file_to_keep(file) returned none and path == file.path()
+    last io.stat(looked_up) returned found
+      and last save_file.reason_to_keep(looked_at, stat) returned none
+      and looked_up == path
+      and looked_at == path
+      and stat == found
   }
 
   claim before route_file.write(written_for, route) {
@@ -240,7 +204,7 @@ fn main() -> u8 {
       result == 3
     } else {
       io.printed() == told.text.bytes
-        and if save failed _ { result == 3 } else { tells(told.text, result, planned) }
+        and if SaveFile.replace failed _ { result == 3 } else { tells(told.text, result, planned) }
     }
   }
 
@@ -257,7 +221,9 @@ fn main() -> u8 {
     return complain(:bad_input, match e {
       io.Error(reason) => "{reason}"
       NotUtf8 { input } => "the {input} isn't UTF-8 text"
-      WouldReplace { what } => "--save would replace {what}"
+      WouldReplace(:the_map) => "--save would replace the map"
+      WouldReplace(:not_a_route) => "--save would replace a file that isn't a route"
+      WouldReplace(:unreadable(why)) => "--save would replace a file that can't be read: {why}"
       BadMap { line: some(line), message } => "line {line}: {message}"
       BadMap { line: none, message } => message
       NoSuchTrick { name } => "--without: the map has no trick \"{name}\""
