@@ -1,5 +1,6 @@
 // Finds the fastest route by ever wider sweeps. The narrow ones find a good route quickly, so
 // there's one to show if the budget runs out, and its time lets the wider ones skip most states.
+// If the first finds no route, as on a long game with a toll, `fall_back` has what's tried next.
 import ./atlas { Atlas }
 import ./bound { Bound }
 import ./budget { Budget, OutOfBudget }
@@ -7,7 +8,7 @@ import ./legality { is_legal }
 import ./optimality { a_route_meets_its_time, time_taken }
 import ./route { Route, is_timed_right, max_time, replay }
 import ./stages { Stages }
-import ./sweep { Record, is_true_record, is_unbeaten, keeps_or_beats, sweep }
+import ./sweep { Record, Tactic, is_true_record, is_unbeaten, keeps_or_beats, sweep }
 import ./world { Move, World }
 
 // If the search finished, the route is the fastest, or there's none at all. If it didn't, the route
@@ -52,24 +53,15 @@ pub fn search(world: World, edit budget: Budget, known: [Move] = []) -> Outcome 
 
   var record =
     replay(world, known).map(route => Record { moves: known, time: route.expected_time() })
-  var is_finished = true, spare: Record? = none
-  sweep_until_done(world, edit record, edit spare, edit budget) catch OutOfBudget {} {
-    is_finished = false
-    if spare is some(slow) and (record is none or record is some(best) and slow.time < best.time) {
-      record = spare
-    }
-  }
-
+  var is_finished = true
+  sweep_until_done(world, edit record, edit budget) catch OutOfBudget {} { is_finished = false }
   best = record else return Outcome { route: none, is_finished }
   route = replay(world, best.moves) else panic("the search only makes legal moves")
   Outcome { route, is_finished }
 }
 
-// `spare` is for a route to fall back on if the budget runs out. It isn't made the record, since
-// the sweeps only look out for stranded states while they have none.
-fn sweep_until_done(world: World, edit record: Record?, edit spare: Record?, edit budget: Budget) {
-  proved require is_true_record(world, record), spare is none
-  claim is_true_record(world, spare)
+fn sweep_until_done(world: World, edit record: Record?, edit budget: Budget) {
+  proved require is_true_record(world, record)
   claim is_true_record(world, record) and keeps_or_beats(record, old record)
   claim if succeeds {
     Budget.spend never failed and (last sweep returned true or Bound.new returned none)
@@ -86,13 +78,54 @@ fn sweep_until_done(world: World, edit record: Record?, edit spare: Record?, edi
     return
   }
 
-  var width = 1
-  while not sweep(world, atlas, bound, width, edit record, edit budget) {
-    // Hurrying may have left behind what she needs, so try collecting everything on the way.
-    if width == 1 and record is none {
-      _ = sweep(world, atlas, bound, width, edit spare, edit budget, Stages.new(atlas))
-    }
-
-    width *= 4
+  if sweep(world, atlas, bound, width: 1, tactic: :hurry, edit record, edit budget) { return }
+  if record is none {
+    fall_back(world, atlas, bound, edit record, edit budget)
+  } else {
+    widen(world, atlas, bound, :hurry, edit record, edit budget)
   }
+}
+
+// The first sweep hurried, and found no route. There are two usual reasons, with a remedy for each.
+//
+// 1. She passed a point of no return without enough for a later toll. So one narrow sweep collects
+//    everything on the way. Its route is slow, but it's one to show if the budget runs out.
+// 2. The layers filled with stranded states, which skipped ahead and can't get back. So the wider
+//    sweeps test for those. The test is slow, so they drop it once they have a record, and that's
+//    why the slow route is set aside while they run.
+fn fall_back(world: World, atlas: Atlas, bound: Bound, edit record: Record?, edit budget: Budget) {
+  proved require atlas.is_of(world), record is none
+  claim is_true_record(world, record)
+  claim if succeeds { Budget.spend never failed and last sweep returned true }
+  claim if succeeds and bound.is_never_too_high(world) { is_unbeaten(world, record) }
+
+  tactic = Tactic.collect_everything(Stages.new(atlas))
+  _ = sweep(world, atlas, bound, width: 1, tactic, edit record, edit budget)
+  set_aside = record.take()
+  widen(world, atlas, bound, :hurry_warily, edit record, edit budget) catch OutOfBudget {} {
+    if is_faster(set_aside, record) { record = set_aside }
+    fail OutOfBudget {}
+  }
+}
+
+fn is_faster(record: Record?, other: Record?) -> Bool {
+  record is some(this) and (other is none or other is some(that) and this.time < that.time)
+}
+
+// Follows the first sweep with wider and wider ones, until one has room to try everything.
+fn widen(
+  world: World,
+  atlas: Atlas,
+  bound: Bound,
+  tactic: Tactic,
+  edit record: Record?,
+  edit budget: Budget,
+) {
+  proved require atlas.is_of(world), is_true_record(world, record)
+  claim is_true_record(world, record) and keeps_or_beats(record, old record)
+  claim if succeeds { Budget.spend never failed and last sweep returned true }
+  claim if succeeds and bound.is_never_too_high(world) { is_unbeaten(world, record) }
+
+  var width = 4
+  while not sweep(world, atlas, bound, width, tactic, edit record, edit budget) { width *= 4 }
 }

@@ -4,6 +4,9 @@
 // each layer only leads to the next. Among the states with one set of pickups, Dijkstra's algorithm
 // finds the quickest ways to the other pickups. If a pass never has to drop a state for lack of
 // room, it has ruled out every faster route. proofs/sweep.stet says why.
+//
+// A Tactic chooses the states that a full layer keeps. search.stet's `fall_back` says why there are
+// several: on a map with a toll, the states that hurry may all be too poor to pay it.
 part proofs/sweep
 
 import bitset { BitSet }
@@ -43,6 +46,20 @@ type State {
   trail: Frozen<Trail>?,
 }
 
+// Which states a layer keeps when it has no room for them all.
+pub type Tactic =
+  | hurry                       // those that could end soonest
+  | hurry_warily                // the same, but none that's stranded, until there's a route to beat
+  | collect_everything(Stages)  // those that have left the least of the map behind
+
+// A rank means nothing by itself. It only orders one sweep's states, with the lowest kept first.
+fn Tactic.rank(self, state: State, soonest_end: Int) -> Int {
+  match self {
+    :hurry | :hurry_warily => soonest_end
+    :collect_everything(stages) => stages.of(state.room)
+  }
+}
+
 // A state that begins a layer. A full layer keeps the lowest ranks, and of those the first found.
 type Entry { collected: BitSet, state: State, rank: Int }
 
@@ -74,7 +91,7 @@ type Sweep {
   atlas: read Atlas,
   bound: read Bound,
   width: Size,
-  stages: read Stages?,
+  tactic: read Tactic,
   time_to_beat: Int,
   has_dropped: Bool = false,
   next_layer: List<Entry> = [],
@@ -90,16 +107,15 @@ type Sweep {
 
 // Looks for moves that beat the record, with at most `width` states in each layer and in each room.
 // Returns whether that was enough to try everything. The record is kept even if the budget runs
-// out. A full layer keeps the states that could end soonest, or with `stages`, those that have left
-// the least of the map behind.
+// out.
 pub fn sweep(
   world: World,
   atlas: Atlas,
   bound: Bound,
   width: Size,
+  tactic: Tactic,
   edit record: Record?,
   edit budget: Budget,
-  stages: Stages? = none,
 ) -> Bool {
   proved require atlas.is_of(world), is_true_record(world, record)
   claim is_true_record(world, record) and keeps_or_beats(record, old record)
@@ -111,7 +127,7 @@ pub fn sweep(
     atlas,
     bound,
     width,
-    stages,
+    tactic,
     time_to_beat: record?.time else no_limit,
     settled: SideTable<RoomId, List<State>>.filled(world.rooms, []),
   }
@@ -358,7 +374,7 @@ fn Sweep.enqueue(edit self, take state: State, move: Move, edit budget: Budget) 
   claim if succeeds { @is_in_order() }
   claim if succeeds { @covers_as_much_as(old self) and @covers_all_from(done) }
 
-  if @is_outdone(state, edit budget) or @rank(state) is none { return }
+  if @is_outdone(state, edit budget) or @rank_if_kept(state) is none { return }
   state.extend_trail(move)
   @queue.push(state, is_earlier)
 }
@@ -373,23 +389,20 @@ fn Sweep.add_to_next_layer(edit self, take state: State, pickup: PickupId, edit 
   claim if succeeds { @covers_as_much_as(old self) and @covers_all_from(done) }
 
   state.todo = @bound.after_collecting(state.todo, pickup)
-  rank = @rank(state) else return
+  rank = @rank_if_kept(state) else return
   budget.spend(steps_per_entry + @world.items.size)
   var collected = copy @collected
   collected.add(Int(pickup))
 
-  // States that skipped ahead and can't get back can fill a narrow sweep. The test for them is
-  // slow, so it's only made while there's no route, after the first sweep has failed to find one.
-  is_wary = @width > 1 and @time_to_beat == no_limit
+  is_wary = @tactic is :hurry_warily and @time_to_beat == no_limit
   if is_wary and @is_stranded(collected, state, edit budget) { return }
   state.extend_trail(:collect(pickup))
   @next_layer.push(Entry { collected, state, rank })
   if @next_layer.size >= 2 * @width { @trim_layer() }
 }
 
-// Returns the state's stage, or else the soonest that a run through it could end. It's none if the
-// state can't beat the record, or would be dropped.
-fn Sweep.rank(self, state: State) -> Int? {
+// Returns none if the state can't beat the record, or would be dropped from a full layer.
+fn Sweep.rank_if_kept(self, state: State) -> Int? {
   claim every done: Opening {
     if result is none
         and @has_real_layer()
@@ -399,9 +412,9 @@ fn Sweep.rank(self, state: State) -> Int? {
     }
   }
 
-  time = state.time + (try @bound.time_left(state.todo, state.room, state.checkpoint))
-  rank = if @stages is some(stages) { stages.of(state.room) } else { time }
-  if time < @time_to_beat and rank < @cutoff { rank } else { none }
+  soonest_end = state.time + (try @bound.time_left(state.todo, state.room, state.checkpoint))
+  rank = @tactic.rank(state, soonest_end)
+  if soonest_end < @time_to_beat and rank < @cutoff { rank } else { none }
 }
 
 // An objective or the finish is out of reach from here, even if she never spent anything again.
