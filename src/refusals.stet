@@ -1,5 +1,4 @@
 // Tells the runner why a move of her own route was refused. Runner decides whether it is.
-import ./report { amount_text }
 import ./runner { Runner }
 import ./world { Amount, Move, PassageId, RoomId, Terms, World }
 
@@ -83,5 +82,5 @@ fn shortfall(world: World, runner: Runner, verb: Str, amount: Amount) -> Text? {
   count = runner.inventory.count(amount.item)
   if count >= amount.count { return none }
   has = if world.items[amount.item].is_ability { "don't have it" } else { "have {count}" }
-  "{verb} {amount_text(world, amount)} (you {has})"
+  "{verb} {world.amount_text(amount)} (you {has})"
 }

@@ -1,14 +1,15 @@
 // Writes what the search found, for the runner to read.
 import unicode
 import ./atlas { Atlas }
+import ./move_words
 import ./planner { Plan }
 import ./practice { Advice }
 import ./reach { Reach }
 import ./route { Route, Step }
 import ./runner { Runner }
 import ./times
-import ./ways { Ways, quickest }
-import ./world { Amount, Move, PassageId, World }
+import ./ways { Ways }
+import ./world { Amount, Move, World }
 
 pub fn verdict(plan: Plan) -> Str {
   claim result.starts_with("Fastest") == (plan.is_finished and plan.route is not none)
@@ -64,7 +65,7 @@ pub fn route_text(world: World, route: Route) -> Text {
   var runner = Runner.at_start(world)
   for step in route.steps {
     takes = times.format(step.clean_time + step.retry_time)
-    move = next_move_text(world, ways, runner, step.move)
+    move = move_words.for_table(world, ways, runner, step.move)
     rows.push([times.format(step.target), takes, move, notes(world, step)])
     if not runner.play(world, step.move) { panic("a route keeps the rules") }
   }
@@ -75,29 +76,6 @@ pub fn route_text(world: World, route: Route) -> Text {
 fn objective_name(world: World, move: Move) -> Text? {
   :collect(id) = move else return none
   if world.pickups[id].is_objective { world.pickups[id].name } else { none }
-}
-
-// A walk is numbered if, in her own route, the plain words would mean another passage just now.
-fn next_move_text(world: World, ways: Ways, runner: Runner, move: Move) -> Text {
-  if move is :walk(id) and quickest(world, runner, ways.beside(world, id)) != id {
-    return numbered_walk_text(world, ways, id)
-  }
-
-  move_text(world, move)
-}
-
-pub fn numbered_walk_text(world: World, ways: Ways, id: PassageId) -> Text {
-  at = ways.beside(world, id).find(id) else panic("a repeat gains nothing, so no route has one")
-  "{move_text(world, :walk(id))} way {at + 1}"
-}
-
-pub fn move_text(world: World, move: Move) -> Text {
-  match move {
-    :walk(id) => "go to {world.rooms[world.passages[id].to].name}"
-    :collect(id) if world.pickups[id].is_objective => "OBJECTIVE {world.pickups[id].name}"
-    :collect(id) => "pick up {world.pickups[id].name}"
-    :return_to(id) => "RETURN to {world.rooms[id].name}"
-  }
 }
 
 fn notes(world: World, step: Step) -> Text {
@@ -124,12 +102,7 @@ fn notes(world: World, step: Step) -> Text {
 }
 
 fn amounts_text(world: World, amounts: [Amount]) -> Text {
-  amounts.map(amount => amount_text(world, amount)).join(", ")
-}
-
-pub fn amount_text(world: World, amount: Amount) -> Text {
-  item = world.items[amount.item]
-  if item.is_ability { item.name } else { "{amount.count} {item.name}" }
+  amounts.map(amount => world.amount_text(amount)).join(", ")
 }
 
 // `is_fastest` says whether the route that the savings are measured from is known to be the

@@ -1,8 +1,8 @@
 // Reads and writes a route, with a move on each line. README.md describes the format.
 import ./legality { is_legal }
+import ./move_words { Verb }
 import ./optimality { time_taken }
 import ./refusals
-import ./report
 import ./route { Route, is_timed_right, replay }
 import ./runner { Runner }
 import ./ways { Ways, quickest }
@@ -53,55 +53,18 @@ pub fn write(world: World, route: Route) -> Text {
   }
 
   ways = Ways.new(world)
-  text = route.steps.map(step => "{move_line(world, ways, step.move)}\n").join("")
+  text = route.steps.map(step => "{move_words.for_file(world, ways, step.move)}\n").join("")
   read_back = parse(world, text) catch _ { panic("a planned route is one that she could give") }
   if read_back != route { panic("a saved route reads back as it was") }
   text
-}
-
-fn move_line(world: World, ways: Ways, move: Move) -> Text {
-  if move is :walk(id) and ways.beside(world, id).size > 1 {
-    return report.numbered_walk_text(world, ways, id)
-  }
-
-  report.move_text(world, move)
 }
 
 // The line is blank, a comment, or has the form of a move, whatever names it uses.
 pub fn is_route_line(line: [u8]) -> Bool {
   var words = Words.new(line.utf8() else return false)
   if words.peek() is none { return true }
-  skip_move(edit words) catch _ { return false }
-  words.peek() is none
-}
-
-fn skip_move(edit words: Words) {
-  verb = read_verb(edit words)
-  _ = words.name("room or pickup")
-  if verb is :walk { _ = read_way(edit words) }
-}
-
-type Verb = walk | collect | return_to
-
-fn read_verb(edit words: Words) -> Verb {
-  if words.skip("go") {
-    words.keyword("to")
-    :walk
-  } else if words.skip("pick") {
-    words.keyword("up")
-    :collect
-  } else if words.skip("OBJECTIVE") or words.skip("objective") {
-    :collect
-  } else if words.skip("RETURN") or words.skip("return") {
-    words.keyword("to")
-    :return_to
-  } else {
-    fail words.unexpected(`"go to", "pick up", "OBJECTIVE" or "RETURN to"`)
-  }
-}
-
-fn read_way(edit words: Words) -> Int? {
-  if words.skip("way") { words.count() } else { none }
+  _ = move_words.read_line(edit words, (verb, _) => verb) catch _ { return false }
+  true
 }
 
 type Reader {
@@ -118,20 +81,23 @@ fn Reader.new(world: World) -> Reader {
   Reader { world, ways: Ways.new(world), rooms, pickups }
 }
 
-fn Reader.read_move(self, runner: Runner, edit words: Words) -> Move {
-  move: Move = match read_verb(edit words) {
-    :walk => {
-      room = @room(edit words)
-      number = read_way(edit words)
-      words.end()
-      :walk(@way_to(room, number, runner))
-    }
-    :collect => :collect(@pickup(edit words))
-    :return_to => :return_to(@room(edit words))
-  }
+// What a line's verb and name stand for. A walk only names a room, so its way is still to choose.
+type Meaning = walk_to(RoomId) | move(Move)
 
-  words.end()
-  move
+fn Reader.read_move(self, runner: Runner, edit words: Words) -> Move {
+  (meaning, way) = move_words.read_line(edit words, (verb, name) => @look_up(verb, name))
+  match meaning {
+    :walk_to(room) => :walk(@way_to(room, way, runner))
+    :move(move) => move
+  }
+}
+
+fn Reader.look_up(self, verb: Verb, name: Str) -> Meaning {
+  match verb {
+    :walk => :walk_to(@room(name))
+    :collect => :move(:collect(@pickup(name)))
+    :return_to => :move(:return_to(@room(name)))
+  }
 }
 
 // Returns the way with this number, even if she can't use it, or else the quickest that she can.
@@ -146,12 +112,10 @@ fn Reader.way_to(self, room: RoomId, number: Int?, runner: Runner) -> PassageId 
     else fail Mistake { message: refusals.of_every_way(@world, runner, room, ways) }
 }
 
-fn Reader.room(self, edit words: Words) -> RoomId {
-  name = words.name("room")
+fn Reader.room(self, name: Str) -> RoomId {
   @rooms.get(name) else fail Mistake { message: "the map has no room \"{name}\"" }
 }
 
-fn Reader.pickup(self, edit words: Words) -> PickupId {
-  name = words.name("pickup or objective")
+fn Reader.pickup(self, name: Str) -> PickupId {
   @pickups.get(name) else fail Mistake { message: "the map has no pickup or objective \"{name}\"" }
 }

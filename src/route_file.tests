@@ -71,6 +71,12 @@ test "a malformed line is refused" {
   expect refusal("go to hall way 0") == `1: expected a count from 1 to a billion, but found "0"`
 }
 
+test "a name is looked up before the rest of its line is read, and a way is chosen after" {
+  expect refusal("go to attic way 0") == `1: the map has no room "attic"`
+  expect refusal("pick up hook now") == `1: the map has no pickup or objective "hook"`
+  expect refusal("go to hall way 2 now") == `1: expected the end of the line, but found "now"`
+}
+
 test "a move from somewhere else says where she is" {
   expect refusal("go to roof") == "1: you're in yard, and no passage leads from there to roof"
   expect refusal("go to hall way 2")

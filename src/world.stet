@@ -74,5 +74,11 @@ pub fn World.terms(self, move: Move) -> Terms {
   }
 }
 
+// Writes an amount as a map does, such as "dash" or "2 bomb".
+pub fn World.amount_text(self, amount: Amount) -> Text {
+  item = @items[amount.item]
+  if item.is_ability { item.name } else { "{amount.count} {item.name}" }
+}
+
 // The steps that a search is charged for one pass over the map.
 pub fn World.size(self) -> Size { @rooms.size + @passages.size + @pickups.size + @items.size }
