@@ -28,6 +28,20 @@ fn lines(count: Size, line: fn(Size) -> Text) -> Text {
   List.filled_by(count, at => "{line(at)}\n").join("")
 }
 
+fn steps_charged(text: Str) -> Int {
+  var budget = Budget.new(steps)
+  _ = search(map_file.parse(text), edit budget)
+  steps - budget.steps_left
+}
+
+test "a two-way passage from a room to itself is charged as two passages" {
+  map = "room a, b\nstart a\nfinish b\npassage a -> b 5\n"
+  one_way = "passage a -> a 1\n"
+  two_way = steps_charged("{map}passage a <-> a 1")
+  expect two_way == steps_charged(map + one_way + one_way)
+  expect two_way > steps_charged(map + one_way)
+}
+
 test "a thousand abilities don't slow down each step" {
   expect_work_in_proportion(lines(1_000, at => "ability f{at}") + random_toll_road(1).text())
 }

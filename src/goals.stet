@@ -22,7 +22,7 @@ pub fn find_goals(world: World, atlas: Atlas, edit budget: Budget) -> List<Goal>
   for room: RoomId, _ in world.rooms {
     for stop in atlas.stops[room] {
       budget.spend(world.size())
-      before = Reach.new(world, atlas, without: stop.pickup)
+      before = Reach.new(world, atlas, skipped: stop.pickup)
       if before.has_everything(world) { continue }
       goals.push(Goal { pickup: stop.pickup, room, time: stop.time, before })
     }

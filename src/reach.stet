@@ -16,15 +16,15 @@ pub type Reach {
   pub readonly pickups: SideTable<PickupId, Bool>,
 }
 
-// With `without`, it's what she could get to before she collects that pickup.
-pub fn Reach.new(world: World, atlas: Atlas, without: PickupId? = none) -> Reach {
+// If a pickup is `skipped`, it's what she could get to before she collects that one.
+pub fn Reach.new(world: World, atlas: Atlas, skipped: PickupId? = none) -> Reach {
   claim every aim: Aim {
-    if atlas.is_of(world) and without is none and can_meet(world, [], aim) {
+    if atlas.is_of(world) and skipped is none and can_meet(world, [], aim) {
       result.has_every_goal(world)
     }
   }
 
-  Reach.from(world, atlas, [world.start], Inventory.at_start(world), BitSet.new(), without)
+  Reach.from(world, atlas, [world.start], Inventory.at_start(world), BitSet.new(), skipped)
 }
 
 // These are her room and her checkpoint, her inventory and her pickups, after the moves.
@@ -68,11 +68,11 @@ pub fn Reach.from(
   rooms: [RoomId],
   take inventory: Inventory,
   collected: BitSet,
-  without: PickupId? = none,
+  skipped: PickupId? = none,
 ) -> Reach {
   // If the run can be completed from here, nothing that it needs is said to be out of reach.
   claim if atlas.is_of(world)
-      and without is none
+      and skipped is none
       and can_complete_from(world, rooms, old inventory, collected) {
     result.has_every_goal(world)
   }
@@ -91,21 +91,21 @@ pub fn Reach.from(
   while untried.pop() is some(move) {
     // She holds all that the reached pickups give, and each way out is untried or waiting.
     invariant reach.has_gathered(world, had, at_first, inventory)
-    invariant without is not none or reach.has_edges_in(world, atlas, untried, waiting, inventory)
+    invariant skipped is not none or reach.has_edges_in(world, atlas, untried, waiting, inventory)
 
     if inventory.lack(world.terms(move)) is some(lacks) {
       waiting.add(Wait { move, lacks })
     } else if move is :walk(id) {
       reach.passages[id] = true
       reach.enter(atlas, world.passages[id].to, edit untried)
-    } else if move is :collect(id) and without != id {
+    } else if move is :collect(id) and skipped != id {
       proof gifts_with_one_more(world, reach.pickups.items, Int(id))
       reach.pickups[id] = true
       gain(world, world.pickups[id].gives, edit inventory, edit waiting, edit untried)
     }
   }
 
-  proof if atlas.is_of(world) and without is none {
+  proof if atlas.is_of(world) and skipped is none {
     every_goal_is_reached(world, reach, inventory, rooms, at_first, collected, had)
   }
 

@@ -25,14 +25,14 @@ test "each find opens what was blocked, and nothing is spent" {
 
 test "without a pickup, she misses all that it leads to" {
   world = map_file.parse(dungeon)
-  reach = Reach.new(world, Atlas.new(world), without: PickupId(0))
+  reach = Reach.new(world, Atlas.new(world), skipped: PickupId(0))
   expect reach.missing_objectives(world) == [PickupId(1)]
   expect reach.missing_finish(world) == RoomId(2)
   expect not reach.has_everything(world)
 }
 
 // Tries every passage and pickup over and over, until none of them adds anything.
-fn slow_reach(world: World, without: PickupId?) -> (List<Bool>, List<Bool>, List<Bool>) {
+fn slow_reach(world: World, skipped: PickupId?) -> (List<Bool>, List<Bool>, List<Bool>) {
   var rooms = world.rooms.map(_ => false), inventory = Inventory.at_start(world)
   var passages = world.passages.map(_ => false), pickups = world.pickups.map(_ => false)
   rooms[Int(world.start)] = true
@@ -44,7 +44,7 @@ fn slow_reach(world: World, without: PickupId?) -> (List<Bool>, List<Bool>, List
     }
 
     for id, pickup in world.pickups {
-      if pickups[id] or without == PickupId(id) { continue }
+      if pickups[id] or skipped == PickupId(id) { continue }
       if not rooms[Int(pickup.room)] or not can_do(world, inventory, pickup.terms) { continue }
       pickups[id] = true
       inventory.add(world, pickup.gives)
@@ -64,10 +64,10 @@ test "reaches just what trying everything again and again would, on random maps"
     sketch = if seed < 20 { random_quest(seed) } else { random_sketch(seed) }
     world = map_file.parse(sketch.text())
     for id in 0..=world.pickups.size {
-      without = if id < world.pickups.size { some(PickupId(id)) } else { none }
-      reach = Reach.new(world, Atlas.new(world), without)
+      skipped = if id < world.pickups.size { some(PickupId(id)) } else { none }
+      reach = Reach.new(world, Atlas.new(world), skipped)
       expect (reach.rooms.items, reach.passages.items, reach.pickups.items)
-        == slow_reach(world, without)
+        == slow_reach(world, skipped)
     }
   }
 }

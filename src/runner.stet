@@ -70,7 +70,7 @@ pub fn Runner.play(edit self, world: World, move: Move) -> Bool {
 
 // She holds what the terms ask for, and can attempt their trick. It's asked of every way to a
 // room, so unlike `play` it doesn't copy her inventory.
-pub fn Runner.can_meet(self, world: World, terms: Terms) -> Bool {
+pub fn Runner.is_ready_for(self, world: World, terms: Terms) -> Bool {
   world.retry_time(terms) is not none and @inventory.lack(terms) is none
 }
 

@@ -29,7 +29,7 @@ pub fn Ways.beside(self, world: World, id: PassageId) -> [PassageId] {
 // Of these ways out of her room, returns the one with the least expected time that she can use just
 // now, and the first on a tie.
 pub fn quickest(world: World, runner: Runner, ways: [PassageId]) -> PassageId? {
-  ways.filter(id => runner.can_meet(world, world.passages[id].terms)).min_by(id => {
+  ways.filter(id => runner.is_ready_for(world, world.passages[id].terms)).min_by(id => {
     expected_time(world, world.passages[id].terms) else panic("she can attempt its trick")
   })
 }

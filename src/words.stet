@@ -1,4 +1,4 @@
-// Takes one line of a map apart, a word at a time.
+// Takes one line of a map or a route apart, a word at a time.
 import ./rates { Rate }
 import ./times { Millis }
 import ./world { Count }

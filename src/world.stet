@@ -33,7 +33,9 @@ pub data Terms {
 }
 
 // A passage goes one way. A map's two-way passage is two of these, so if it leads from a room to
-// itself, the second is only a repeat of the first.
+// itself, the second is only a repeat of the first. No route takes a repeat, and it has no number
+// as a way. It's kept because a search is charged for it, so dropping it would change what a small
+// budget finds.
 pub data Passage { from: RoomId, to: RoomId, terms: Terms, is_repeat: Bool = false }
 
 pub data Pickup { name: Text, room: RoomId, terms: Terms, gives: List<Amount>, is_objective: Bool }
