@@ -67,6 +67,7 @@ pub fn Bound.new(
   edit budget: Budget,
   waypoint_limit: Size = max_waypoints,
 ) -> Bound? {
+  claim if succeeds { Budget.spend never failed }
   claim if succeeds and result is none and atlas.is_of(world) {
     every aim: Aim { not can_meet(world, [], aim) }
   }
