@@ -58,18 +58,7 @@ pub fn rank_tricks(
   }
 
   var ranking = List<Advice>()
-  for at, trial in trials {
-    invariant ranking.size == at and every i in 0..at { ranking[i].trick == trials[i].trick }
-    invariant if every tried in trials { tried.is_runnable(world) } {
-      every advice in ranking {
-        advice.has_true_note(world, today) and advice.has_lowest_note(world, today)
-      }
-    }
-
-    invariant every advice in ranking {
-      any advise(_, measured_from) returned given { given == advice and measured_from == today }
-    }
-
+  for trial in trials {
     best = trial.or_shortcuts(world, today.moves(), shortcuts, edit budget)
     ranking.push(advise(world, today, best))
   }

@@ -300,8 +300,10 @@ fn Sweep.visit(edit self, state: State, edit record: Record?, edit budget: Budge
     @settled[state.room].push(state)
     @try_every_move(state, edit budget)
 
-    // She isn't done here, so any route through this state takes one of those moves.
+    // She isn't done here.
     proof ends_a_route(@world, @bound, @collected, state)
+
+    // So any route through this state takes one of those moves.
     proof one_move_leads_on(self, state.moves())
   }
 }

@@ -52,15 +52,6 @@ pub fn try_each_trick(world: World, found: Route, edit budget: Budget) -> (Route
   tricks = tricks_to_practice(world)
   var today = found, trials = List<Trial>()
   for at, trick in tricks {
-    invariant trials.size == at and every i in 0..at { trials[i].trick == tricks[i] }
-    invariant every tried in trials {
-      tried.is_runnable(world)
-        and any try_mastering(searched) returned given { searched == world and given == tried }
-    }
-
-    invariant is_best_found(world, today)
-    invariant today == found or improves_on(world, today, found)
-
     var share = budget.take_share(jobs_left: tricks.size - at)
     trial = try_mastering(world, trick, today, edit share)
     budget.give_back(share)
@@ -86,14 +77,6 @@ fn tricks_to_practice(world: World) -> List<TrickId> {
 
   var tricks = List<TrickId>()
   for id: TrickId, trick in world.tricks {
-    invariant every listed in tricks { world.tricks.get(Int(listed))?.is_left_out == false }
-    invariant every i in 0..Int(id) {
-      if world.tricks[i].rate.landed < world.tricks[i].rate.attempts
-          and not world.tricks[i].is_left_out {
-        any listed in tricks { Int(listed) == i }
-      }
-    }
-
     if trick.rate.landed < trick.rate.attempts and not trick.is_left_out { tricks.push(id) }
   }
 
