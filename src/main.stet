@@ -177,24 +177,25 @@ fn main() -> u8 {
     }
   }
 
-  // The only thing that's saved is the route that's printed, and not over the map.
+  // The only thing that's saved is the route that's printed.
   claim never uses files except [files.read, io.save]
   claim before io.save(_, saved, _) {
-    last save_file.is_map returned false
-      and any route_file.write(_, _) returned text { saved == text.bytes }
-  }
-
-  // Nor is it saved over any other file, unless the latest look at that file found a route.
-  claim before io.save(path, _, _) {
-    last io.stat(looked_up) returned found
-      and last save_file.reason_to_keep(looked_at, stat) returned none
-      and looked_up == path
-      and looked_at == path
-      and stat == found
+    any route_file.write(_, _) returned text { saved == text.bytes }
   }
 
   claim before route_file.write(written_for, route) {
     any describe(world, planned) returned _ { written_for == world and planned.route == route }
+  }
+
+  // The latest look at the file that's replaced found that it isn't the map, and nothing to keep.
+  claim before io.save(path, _, _) {
+    last io.stat(looked_up) returned found
+      and looked_up == path
+      and last save_file.is_map(compared) returned false
+      and compared == found
+      and last save_file.reason_to_keep(opened, judged) returned none
+      and opened == path
+      and judged == found
   }
 
   // Its description is all that's printed, and sets the exit code unless the output is lost or the
@@ -217,7 +218,7 @@ fn main() -> u8 {
     return 0
   }
 
-  Answer { text, ending, .. } = answer(options) catch e {
+  Answer { text, ending } = answer(options) catch e {
     return complain(:bad_input, match e {
       io.Error(reason) => "{reason}"
       NotUtf8 { input } => "the {input} isn't UTF-8 text"
