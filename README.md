@@ -1,9 +1,14 @@
 # speedroute
 
-Plans a speedrun route from a practice map and your own record at each trick. It orders the objectives, decides which abilities and items are worth a detour, charges each trick for the retries that you can expect, and returns you to a checkpoint where that beats walking. Then it ranks the tricks by what mastering each would save. It can also time the route that you run today and plan from that, or plan a race without the tricks that you name.
+speedroute is a command that plans a speedrun route from a practice map and your own record at each trick. It orders the objectives, decides which abilities and items are worth a detour, charges each trick for the retries that you can expect, and returns you to a checkpoint where that beats walking. Then it ranks the tricks by what mastering each would save. It can also time the route that you run today and plan from that, or plan a race without the tricks that you name.
+
+## Planning a route
+From the top of this project, build the command and give it a map, such as [examples/crater.map](examples/crater.map):
 
     stet build -o tmp/speedroute
     tmp/speedroute examples/crater.map
+
+It prints the route, and then the tricks:
 
 ```text
 Fastest route
@@ -15,7 +20,17 @@ Objectives: dragon, idol
 0:12.286  0:06.286  go to armory       wall-jump at 70%, retries 0:01.286
 0:15.286  0:03.000  pick up boots      gives dash
 0:19.286  0:04.000  RETURN to landing
-...
+0:27.286  0:08.000  go to lake
+0:34.286  0:07.000  go to forge        needs dash; checkpoint
+0:35.786  0:01.500  pick up bomb-bag   gives 3 bomb
+0:47.786  0:12.000  go to lair
+1:14.331  0:26.545  OBJECTIVE dragon   quick-kill at 55%, retries 0:06.545; spends 2 bomb
+1:20.331  0:06.000  RETURN to forge
+1:27.331  0:07.000  go to lake         needs dash
+1:35.331  0:08.000  go to landing      checkpoint
+1:41.331  0:06.000  go to shaft
+1:50.331  0:09.000  go to vault        spends 1 bomb
+1:52.331  0:02.000  OBJECTIVE idol
 1:56.331  0:04.000  RETURN to landing
 
 Tricks most worth practicing
@@ -113,7 +128,29 @@ A route to beat changes where the search spends its steps. So if the budget runs
 Fastest route
 Without: wall-jump, vault-clip
 Time: 2:04.045 expected, 1:57.500 with no misses
-...
+Objectives: dragon, idol
+
+  Target     Takes  Move               Notes
+0:06.000  0:06.000  go to shaft
+0:20.000  0:14.000  go to armory
+0:23.000  0:03.000  pick up boots      gives dash
+0:27.000  0:04.000  RETURN to landing
+0:35.000  0:08.000  go to lake
+0:42.000  0:07.000  go to forge        needs dash; checkpoint
+0:43.500  0:01.500  pick up bomb-bag   gives 3 bomb
+0:55.500  0:12.000  go to lair
+1:22.045  0:26.545  OBJECTIVE dragon   quick-kill at 55%, retries 0:06.545; spends 2 bomb
+1:28.045  0:06.000  RETURN to forge
+1:35.045  0:07.000  go to lake         needs dash
+1:43.045  0:08.000  go to landing      checkpoint
+1:49.045  0:06.000  go to shaft
+1:58.045  0:09.000  go to vault        spends 1 bomb
+2:00.045  0:02.000  OBJECTIVE idol
+2:04.045  0:04.000  RETURN to landing
+
+Tricks most worth practicing
+    Trick       Record  Costs now  Mastery saves  Notes
+1.  quick-kill     55%   0:06.545       0:06.545
 ```
 
 The whole report is then about the routes that are left. Those tricks aren't ranked, and the others' savings are measured without them. An objective that takes one is still required, so then no route exists. A name that isn't one of the map's tricks is refused.
@@ -122,17 +159,27 @@ Your own route has to do without them too. `go to ROOM` takes the quickest passa
 
     speedroute: route line 2: that way to armory takes the trick wall-jump (you've left it out)
 
-`way N` still counts every passage on the map, so a route that you save for a race means the same moves on any other day.
+`way N` still counts every passage on the map, so a route that you save for a race means the same moves on a day when you leave out other tricks, or none. That holds only while the map's passages keep their order. If you add, remove or move a passage between two rooms, a saved line for those rooms can come to mean a different one.
 
 ## The budget
-`--budget STEPS` limits the search for the route, and the searches for the tricks share as many steps again. The default of 100 million takes several seconds, and a few hundred MB. Both grow with the budget. The "wins from" notes are settled last, with the steps that the tricks left over, and only if the route is known to be the fastest. The budget doesn't count reading your route, a few passes over the map for each trick, or timing a route at each percentage for a "wins from". That only shows on a huge map: 200 tricks on 200,000 rooms took 20 to 40 seconds.
+`--budget STEPS` limits how long the searches go on. The default of 100 million can take several seconds and a few hundred MB, and both grow with the budget. In trials, a map with 80 rooms and 26 pickups finished in a tenth of a second, and one with 144 rooms and 35 pickups didn't finish. Many optional pickups cost the most.
 
     tmp/speedroute examples/crater.map --budget 800
 
-If the budget runs out, you get the best route that any of those searches found, and it isn't called fastest. Savings that aren't certain say "at least" or "about". An "about" can be far off either way, since it's measured from a route that may be slow. In trials, a map with 80 rooms and 26 pickups finished in a tenth of a second, and one with 144 rooms and 35 pickups didn't finish. Many optional pickups cost the most. If its first quick try finds no route, the search also tries collecting everything that it can before each point of no return. So a long game with a toll gets a route, though that one may take many more coins than you need.
+If the budget runs out, the report says so, and a larger one may give a better answer.
+- You get the best route that was found, if there is one, and it isn't called fastest. On a long game with a toll, it may take many more coins than you need.
+- A saving that isn't certain says "at least" or "about". An "about" can be far off either way, since it's measured from a route that may be slow.
+- A "wins from" that isn't settled ends with "or less".
 
-If some trick's search doesn't finish, a pass along the planned route looks for shortcuts, for every trick at once. A shortcut is a passage that takes the trick and saves time between two pickups, perhaps by way of rooms that are off the route. That pass may take as many steps again, but usually needs far fewer.
+### How the steps are spent
+1. The search for the route may use the whole budget. If its first quick try finds no route, it also tries collecting everything that it can before each point of no return. That's how a long game with a toll gets a route.
+2. The searches for the tricks share as many steps again. Each plans with one trick mastered. If one comes across a route that's faster even today, that becomes the planned route.
+3. If some trick's search doesn't finish, a pass along the planned route looks for shortcuts, for every trick at once. A shortcut is a passage that takes the trick and saves time between two pickups, perhaps by way of rooms that are off the route. That pass may take as many steps again, but usually needs far fewer.
+4. The "wins from" notes are settled last, with the steps that the tricks left over, and only if the route is known to be the fastest.
 
+The budget doesn't count reading your route, a few passes over the map for each trick, or timing a route at each percentage for a "wins from". That only shows on a huge map: 200 tricks on 200,000 rooms took 20 to 40 seconds.
+
+## Exit codes
 | Exit code | Meaning |
 |-|-|
 | 0 | A route was printed, whether or not it's known to be the fastest. |
@@ -141,48 +188,48 @@ If some trick's search doesn't finish, a pass along the planned route looks for 
 | 3 | The output couldn't be written, or the route couldn't be saved. In that case the report is still printed. |
 | 4 | The budget ran out before any route was found. |
 
-## What's proved
-The proofs are about the map and your route as they were read, and about the route and the ranking that are worked out from them. Reading your files and printing the tables are only tested.
+## What's proved, and what's only tested
+The proofs are about the map and your route as they were read, and about the route and the ranking that are worked out from them. Reading your files and printing the tables are only tested. It's also only tested that you get an answer at all: the proofs don't rule out a map or a route being refused, a route not being saved, a search that never finishes, or a crash.
 
+Where this section mentions *the model*, the tests compare the program with a plain exhaustive one, on thousands of small random maps and a few with up to 22 objectives.
+
+### You can run the route, and its times add up
 **Checked on every run.** Each route that the search finds is replayed before it's used, and the program stops if the replay refuses it. The replay is proved to accept exactly the routes that keep these rules (src/legality.stet):
 - A passage or a pickup is used only when you already hold what it needs, and its trick is one that you've landed before and haven't left out.
-- No item count goes negative.
-- Each pickup is collected at most once.
+- No item count goes negative, and each pickup is collected at most once.
 - Each move begins where the last ended, a return goes to your latest checkpoint, and the route collects every objective and ends at the finish.
 
-A route is also read back before it's saved, and the program stops unless that gives the same moves with the same targets.
+**Proved.** Each target is the sum of the moves so far: the map's times, plus the retries that your record predicts, to the nearest millisecond a move. Landing a trick more often in as many attempts never makes it cost more.
 
-**Proved.**
-- Each target is the sum of the moves so far: the map's times, plus the retries that your record predicts, to the nearest millisecond a move. Landing a trick more often in as many attempts never makes it cost more.
-- The route is planned on your map and with your budget. `--without` leaves out the tricks that you name, and changes nothing else.
-- Whatever the budget, the planned route takes no trick that you left out.
-- Your own route is timed only if it keeps the rules above, and by the same times as a planned one.
-- Whatever the budget, the planned route is yours, move for move, or else is strictly faster. You're told that it's yours exactly when the moves are the same.
-- No route is saved but the planned one, and none is saved if your input is refused or there's no route.
-- A save only follows a look at that file which found nothing to keep. Another program could still write to it in the instant between them.
-- "Fastest route" and "No route exists" are printed only if the search finished within its budget.
-- The first line and the exit code say what the search found. The exceptions are exit codes 2 and 3, for input that's refused and for output that can't be written or saved.
-- If the search for a trick returns a faster route that you could run today, the planned route is at least as fast as that one.
-- A saving has no "at least" or "about" only if both the search for the route and the search with that trick mastered finished. If any search didn't, the ranking begins with a warning.
-- A note's "wins from" is above your record, and some route does beat the planned one at that percentage. Settling it doesn't add, drop or move a trick or a note.
-- A trick that you left out isn't ranked. Every other that you sometimes miss is considered, and they're ranked in order of their savings.
+**Only tested.** The printed tables are compared with the model's, and so is where they say `way N`. Tests also read a printed Move column back as the same moves with the same targets.
 
-**Proved, given one thing that's only tested.** If the search finishes, no legal route is faster than the one that it found, and it finds none only if none exists (src/search.stet). Unless a note says "or less", no route beats the planned one at a whole percentage between your record and its "wins from" (src/wins_from.stet). Routes of over 30 million years aren't counted.
+### The first line says what the search found
+**Proved.** The route is planned on your map and with your budget. "Fastest route" and "No route exists" are printed only if the search finished within that budget. The first line and the exit code say what the search found, except that codes 2 and 3 stand for input that's refused and for output that can't be written or saved. If the search for a trick returns a faster route that you could run today, the planned route is at least as fast as that one.
 
-That one thing is the search's estimate of the time left, which it uses to skip positions that can't win. The proof supposes that the estimate is never too high (src/bound.stet and src/goals.stet). If it ever were, "Fastest route", "No route exists" or a "wins from" could be wrong.
+**Proved, if the estimate is never too high.** The search estimates the time that's left, so that it can skip positions that can't win (src/bound.stet and src/goals.stet). The proof supposes that this estimate is never too high. Then, if the search finishes, no legal route is faster than the one that it found, and it finds none only if none exists (src/search.stet). Routes of over 30 million years aren't counted.
 
-**Only tested.** The first five are compared with a plain exhaustive model, on thousands of small random maps and a few with up to 22 objectives.
-- The estimate of the time left, from every position that you could get to.
-- The size of each saving, and that one with "at least" isn't overstated.
-- That a trick with no steps for a search still saves at least what its best shortcut does.
-- The tables as they're printed, and that an objective that's called out of reach really is.
-- Which moves your route's lines stand for, which line is refused, the comparison's times and lists, and where a table or a saved route has `way N`.
-- That a printed Move column reads back as the same moves with the same targets.
-- Which tricks get a "wins from" note, and that enough budget removes its "or less".
-- The `Without` line, and that the rest of a finished search's report is the one for a map that never had those tricks, apart from the numbers after `way`.
-- That with no `--without`, the option's being there changes no answer.
-- Which files `--save` takes for routes.
-- That a save is all or nothing through a kill, a power cut or a failing disk.
-- That a long one-way game with tolls gets a route that's as fast as collecting everything. That try also takes any shortcut or pickup that spends coins, so it can still fall short.
-- Reading the map, the reason that's given for a refusal, and that the search's work is in proportion to the steps that it's charged.
-- That you get an answer at all. The proofs don't rule out a map or a route being refused, a route not being saved, a search that never finishes, or a crash.
+**Only tested.** The estimate is compared with the model from every position that you could get to. If it ever were too high, "Fastest route", "No route exists" or a "wins from" could be wrong. The model also confirms that an objective that's called out of reach really is. Other tests check that the search's work is in proportion to the steps that it's charged, and that a long one-way game with tolls gets a route that's as fast as collecting everything. That try also takes any shortcut or pickup that spends coins, so it can still fall short.
+
+### The ranking says how sure it is
+**Proved.** A trick that you left out isn't ranked. Every other that you sometimes miss is considered, and they're ranked in order of their savings. A saving has no "at least" or "about" only if both the search for the route and the search with that trick mastered finished. If any search didn't, the ranking begins with a warning. A note's "wins from" is above your record, and some route does beat the planned one at that percentage. Settling it doesn't add, drop or move a trick or a note.
+
+**Proved, if the estimate is never too high.** Unless a note says "or less", no route beats the planned one at a whole percentage between your record and its "wins from" (src/wins_from.stet). Again, routes of over 30 million years aren't counted.
+
+**Only tested.** The size of each saving is compared with the model. That checks that an "at least" isn't overstated, and that a trick with no steps for a search still saves at least what its best shortcut does. Other tests check which tricks get a "wins from", and that enough budget removes its "or less".
+
+### The plan is never slower than your own route
+**Proved.** Your route is timed only if it keeps the rules above, and by the same times as a planned one. Whatever the budget, the planned route is yours, move for move, or else is strictly faster. You're told that it's yours exactly when the moves are the same.
+
+**Only tested.** The model is the check on which moves your lines stand for, which line is refused, and the comparison's times and lists. Other tests check the reason that's given for a refusal.
+
+### A trick that you leave out stays out
+**Proved.** `--without` leaves out the tricks that you name, and changes nothing else. Whatever the budget, the planned route takes none of them.
+
+**Only tested.** Tests check the `Without` line. They also check that the rest of a finished search's report is the one for a map that never had those tricks, apart from the numbers after `way`.
+
+### `--save` writes the planned route, and keeps your other files
+**Checked on every run.** A route is read back before it's saved, and the program stops unless that gives the same moves with the same targets.
+
+**Proved.** No route is saved but the planned one, and none is saved if your input is refused or there's no route. A save only follows a look at that file which found nothing to keep. Another program could still write to it in the instant between them.
+
+**Only tested.** Tests check which files `--save` takes for routes, and that a save is all or nothing through a kill, a power cut or a failing disk. Where a saved route says `way N` is compared with the model.
